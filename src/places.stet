@@ -1,0 +1,50 @@
+// A place is where something really is: an absolute path with no `.`, `..` or doubled slash, and no
+// link before its last name. These functions work on the text alone.
+
+pub type Place = Text
+
+pub fn child(folder: Str, name: Str) -> Place {
+  if folder == "/" { "/{name}" } else { "{folder}/{name}" }
+}
+
+// The root is its own parent, as it is in Linux.
+pub fn parent(place: Str) -> Place {
+  (above, _) = place.cut_last('/')
+  if above.is_empty() { "/" } else { above }
+}
+
+// Splits any path at its slashes. Doubled, leading and trailing slashes add no name.
+pub fn names(path: Str) -> List<Text> {
+  var found = List<Text>()
+  for name in path.split('/') {
+    if not name.is_empty() { found.push(name) }
+  }
+
+  found
+}
+
+// Lists the root, each folder on the way down, and the place itself.
+pub fn lineage(place: Str) -> List<Place> {
+  var found: List<Place> = ["/"], at: Place = "/"
+  for name in names(place) {
+    at = child(at, name)
+    found.push(at)
+  }
+
+  found
+}
+
+pub fn is_within(place: Str, folder: Str) -> Bool {
+  place == folder or place.starts_with(child(folder, ""))
+}
+
+// Returns the shortest relative path from a folder to a place, which passes through no link.
+pub fn path_between(folder: Str, place: Str) -> Text {
+  (from, to) = (names(folder), names(place))
+  var common = 0
+  while common < from.size and common < to.size and from[common] == to[common] { common += 1 }
+
+  var steps: List<Text> = List.filled(from.size - common, "..")
+  steps.extend(to[common..])
+  if steps.is_empty() { "." } else { steps.join("/") }
+}

@@ -1,0 +1,24 @@
+test parent {
+  "/a/b" => "/a"
+  "/a"   => "/"
+  "/"    => "/"
+}
+
+test is_within {
+  "/a/b", "/a" => true
+  "/a", "/a"   => true
+  "/ab", "/a"  => false
+  "/a", "/"    => true
+  "/", "/a"    => false
+}
+
+test path_between {
+  "/a", "/a/b/c"   => "b/c"
+  "/a/b", "/a/c/d" => "../c/d"
+  "/a/b", "/"      => "../.."
+  "/a", "/a"       => "."
+}
+
+expect child("/", "a") == "/a"
+expect names("//a/./b//").join(" ") == "a . b"
+expect lineage("/a/b").join(" ") == "/ /a /a/b"

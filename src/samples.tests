@@ -1,0 +1,54 @@
+// Trees for the other modules' tests.
+import ./places
+import ./trees { Entry, Identity, Kind, Tree }
+
+// Builds a tree at /t from lines such as "folder/", "folder/file", "link -> target" and
+// "hard_link = file". Folders on the way are made as needed.
+pub fn tree_of(lines: [Str]) -> Tree {
+  var tree = Tree { top: "/t" }
+  tree.entries["/"] = Entry { kind: :folder, identity: Identity { device: 1, inode: 0 } }
+  add(edit tree, "/t", :folder)
+  for line in lines {
+    if line.cut_text(" -> ") is (name, some(target)) {
+      add(edit tree, "/t/{name}", :link(target))
+    } else if line.cut_text(" = ") is (name, some(original)) {
+      add(edit tree, "/t/{name}", :file)
+      tree.entries["/t/{name}"] = tree.entries.get("/t/{original}") else panic("no such file")
+    } else {
+      add(
+        edit tree,
+        "/t/{line.trim_suffix("/")}",
+        if line.ends_with("/") { :folder } else { :file },
+      )
+    }
+  }
+
+  tree
+}
+
+fn add(edit tree: Tree, place: Str, kind: Kind) {
+  if tree.entries.has(place) { return }
+  folder = places.parent(place)
+  add(edit tree, folder, :folder)
+  tree.entries[place] = Entry { kind, identity: Identity { device: 1, inode: tree.entries.size } }
+  if kind is :folder { tree.listings[place] = [] }
+  if edit tree.listings.get(folder) is some(names) {
+    names.push(places.path_between(folder, place))
+  }
+}
+
+// A tree with a link of each sort.
+pub fn classroom() -> Tree {
+  tree_of([
+    "home/notes",
+    "home/app/run",
+    "home/live -> ../srv/app",
+    "home/memo -> /t/srv/notes",
+    "home/start -> ../srv/latest",
+    "home/gone -> nowhere",
+    "home/loop -> loop",
+    "srv/notes",
+    "srv/app/run",
+    "srv/latest -> app/run",
+  ])
+}

@@ -1,0 +1,38 @@
+// What a survey saw of the practice tree, as a plain value.
+import system { FileTime }
+import ./places { Place }
+
+// A pipe, a socket or a device counts as a file, since a path ends there in the same way.
+pub type Kind = folder | file | link(target: Text)
+
+// Two names with the same identity are one file, as hard links are.
+pub data Identity { device: Int, inode: Int }
+
+// Details that matter only for noticing a change.
+pub data Stamp { mode: Int = 0, user: Int = 0, group: Int = 0, changed: FileTime? = none }
+
+pub data Entry { kind: Kind, identity: Identity, stamp: Stamp = Stamp {} }
+
+pub data Tree {
+  top: Place,
+  // This includes the folders above the top, which an absolute link passes through.
+  entries: Map<Place, Entry> = Map(),
+  // The names in each folder that could be listed.
+  listings: Map<Place, List<Text>> = Map(),
+  // The places that couldn't be examined or listed, each with the reason.
+  unread: Map<Place, Text> = Map(),
+}
+
+// A place with no entry may still exist, outside the tree or in a part that couldn't be read.
+pub fn Tree.is_known_absent(self, place: Str) -> Bool {
+  not @entries.has(place) and not @unread.has(place) and @listings.has(places.parent(place))
+}
+
+pub fn Tree.is_folder(self, place: Str) -> Bool {
+  @entries.get(place) is some(entry) and entry.kind is :folder
+}
+
+// Returns the names that are known to be in a folder. Anything else has none.
+pub fn Tree.names_in(self, place: Str) -> [Text] {
+  if @listings.get(place) is some(names) { names } else { [] }
+}

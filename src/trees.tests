@@ -1,0 +1,17 @@
+import ./samples
+
+test "a name is known to be absent only from a folder that was listed" {
+  var tree = samples.tree_of(["open/file", "locked/"])
+  _ = tree.listings.swap_remove("/t/locked")
+  tree.unread["/t/open/odd"] = "the disk failed"
+
+  expect tree.is_known_absent("/t/open/other")
+  expect not tree.is_known_absent(each("/t/open/file", "/t/open/odd", "/t/locked/other", "/etc"))
+}
+
+test "only a folder has names in it" {
+  tree = samples.classroom()
+  expect tree.names_in("/t/srv").join(" ") == "notes app latest"
+  expect tree.names_in("/t/home/live").is_empty()
+  expect tree.is_folder("/t/srv") and not tree.is_folder("/t/home/live")
+}
