@@ -23,6 +23,8 @@ pub fn names(path: Str) -> List<Text> {
   found
 }
 
+pub fn climbs_first(path: Str) -> Bool { path == ".." or path.starts_with("../") }
+
 // Lists the root, each folder on the way down, and the place itself.
 pub fn lineage(place: Str) -> List<Place> {
   var found: List<Place> = ["/"], at: Place = "/"

@@ -1,4 +1,6 @@
-// Resolves a path in a surveyed tree a name at a time, as path_resolution(7) describes.
+// Resolves a path in a surveyed tree a name at a time, as path_resolution(7) describes, or as a
+// student with one misunderstanding would.
+import ./mistakes { Mistake }
 import ./places { Place }
 import ./trees { Tree }
 
@@ -24,16 +26,20 @@ pub data Step { depth: Size, word: Text, move: Move, place: Place }
 // There's no answer if the path leaves the tree, or needs a part that couldn't be surveyed.
 pub data Route { steps: List<Step>, answer: Answer? }
 
-// Resolves `path` from the working folder `start`.
-pub fn resolve(tree: Tree, start: Str, path: Str) -> Route {
-  var walk = Walk { at: start }
-  walk.read_path(tree, path) catch stop { return Route { steps: walk.steps, answer: stop.answer } }
+// Resolves `path` from the working folder `start`. With no mistake, that's the true route.
+pub fn resolve(tree: Tree, start: Str, path: Str, mistake: Mistake? = none) -> Route {
+  var walk = Walk { mistake, start, at: start }
+  walk.read_path(tree, path, is_last: true) catch stop {
+    return Route { steps: walk.steps, answer: stop.answer }
+  }
 
   is_inside = places.is_within(walk.at, tree.top)
   Route { steps: walk.steps, answer: if is_inside { :place(walk.at) } else { none } }
 }
 
 type Walk {
+  mistake: Mistake?,
+  start: Place,
   at: Place,
   steps: List<Step> = [],
   open_links: List<Place> = [],  // the links whose targets are being read, outermost first
@@ -43,10 +49,33 @@ type Walk {
 // Ends a walk before the end of its path.
 type Stop { answer: Answer? }
 
-fn Walk.read_path(edit self, tree: Tree, path: Str) {
+// `is_last` says that nothing comes after this, in the whole path or in any link that led here.
+fn Walk.read_path(edit self, tree: Tree, path: Str, is_last: Bool) {
   rest = if path.starts_with("/") { @restart(tree, path) } else { path }
-  for name in places.names(rest) { @read_name(tree, name) }
-  if path.ends_with("/") { @need_folder(tree, "/") }
+  var names = places.names(rest)
+  if @mistake == :cancels_parent { names = cancel_parents(names) }
+
+  has_final_slash = path.ends_with("/")
+  for index, name in names {
+    @read_name(tree, name, is_last and index == names.size - 1 and not has_final_slash)
+  }
+
+  if has_final_slash { @need_folder(tree, "/") }
+}
+
+// Strikes out each name that has a `..` after it, without looking at what the name is.
+fn cancel_parents(names: [Text]) -> List<Text> {
+  var kept = List<Text>()
+  for name in names {
+    previous = kept.find_last_where(earlier => earlier != ".")
+    if name == ".." and previous is some(index) and kept[index] != ".." {
+      kept.truncate(index)
+    } else {
+      kept.push(name)
+    }
+  }
+
+  kept
 }
 
 // Begins an absolute path, and returns the rest of it. The way down to the tree's top has no link
@@ -57,22 +86,23 @@ fn Walk.restart(edit self, tree: Tree, path: Str) -> Text {
   path.trim_prefix(base)
 }
 
-fn Walk.read_name(edit self, tree: Tree, name: Str) {
+fn Walk.read_name(edit self, tree: Tree, name: Str, is_last: Bool) {
   @need_folder(tree, name)
   match name {
     "." => @note(name, :stay, @at)
     ".." => @go(name, :climb, places.parent(@at))
-    else => @look_up(tree, name)
+    else => @look_up(tree, name, is_last)
   }
 }
 
 fn Walk.need_folder(edit self, tree: Tree, word: Str) {
   if tree.is_folder(@at) { return }
+  if @mistake == :file_as_folder and word is ".." | "/" { return }
   @note(word, :not_folder, @at)
   fail Stop { answer: :not_folder }
 }
 
-fn Walk.look_up(edit self, tree: Tree, name: Str) {
+fn Walk.look_up(edit self, tree: Tree, name: Str, is_last: Bool) {
   place = places.child(@at, name)
   if tree.is_known_absent(place) {
     @note(name, :missing, place)
@@ -83,11 +113,17 @@ fn Walk.look_up(edit self, tree: Tree, name: Str) {
   match entry.kind {
     :folder => @go(name, :enter, place)
     :file => @go(name, :find_file, place)
-    :link(target) => @follow(tree, name, place, target)
+    :link(_) if is_last and @stops_short() => @go(name, :find_file, place)
+    :link(target) => @follow(tree, name, place, target, is_last)
   }
 }
 
-fn Walk.follow(edit self, tree: Tree, name: Str, link: Place, target: Str) {
+// Whether this reader takes a link at the very end for the answer.
+fn Walk.stops_short(self) -> Bool {
+  @mistake == :stops_at_link or (@mistake == :follows_one_link and not @open_links.is_empty())
+}
+
+fn Walk.follow(edit self, tree: Tree, name: Str, link: Place, target: Str, is_last: Bool) {
   // A link that's met inside its own target would go round until Linux gave up.
   is_circle = @open_links.has(link)
   if is_circle or @links_followed >= max_links {
@@ -98,8 +134,18 @@ fn Walk.follow(edit self, tree: Tree, name: Str, link: Place, target: Str) {
   @note(name, :follow(target), link)
   @links_followed += 1
   @open_links.push(link)
-  @read_path(tree, target)
+  if @mistake == :target_from_working_folder { @at = @start }
+  @read_path(tree, target_as_read(target, @mistake), is_last)
   _ = @open_links.pop()
+}
+
+fn target_as_read(target: Str, mistake: Mistake?) -> Text {
+  if mistake == :absolute_as_relative and target.starts_with("/") { return ".{target}" }
+  if mistake == :target_from_inside_link and places.climbs_first(target) {
+    return ".{target.trim_prefix("..")}"
+  }
+
+  target
 }
 
 fn Walk.go(edit self, word: Str, move: Move, place: Str) {

@@ -1,3 +1,4 @@
+import ./mistakes { Mistake }
 import ./samples
 
 fn from_home(path: Str) -> Answer? { resolve(samples.classroom(), "/t/home", path).answer }
@@ -42,4 +43,39 @@ test "a route has a step for each name, with a link's target one level deeper" {
   steps = resolve(samples.classroom(), "/t/home", "live/..").steps
   expect steps.map(step => "{step.depth} {step.word} {step.place}").join(", ")
     == "0 live /t/home/live, 1 .. /t, 1 srv /t/srv, 1 app /t/srv/app, 0 .. /t/srv"
+}
+
+fn misread(mistake: Mistake, start: Str, path: Str) -> Answer? {
+  resolve(samples.classroom(), start, path, mistake).answer
+}
+
+// Each mistake has a path that it gets wrong, and then one that it gets right.
+test misread {
+  :cancels_parent, "/t/home", "live/../notes"             => :place("/t/home/notes")
+  :cancels_parent, "/t/home", "live/./../notes"           => :place("/t/home/notes")
+  :cancels_parent, "/t/home", "gone/../notes"             => :place("/t/home/notes")
+  :cancels_parent, "/t/home", "live/../latest"            => :missing
+  :cancels_parent, "/t/home/app", "../../home/live/run"   => :place("/t/srv/app/run")
+  :target_from_working_folder, "/t/home", "../srv/latest" => :place("/t/home/app/run")
+  :target_from_working_folder, "/t", "home/memo"          => :place("/t/srv/notes")
+  :target_from_inside_link, "/t/home", "live"             => :missing
+  :target_from_inside_link, "/t/srv", "latest"            => :place("/t/srv/app/run")
+  :absolute_as_relative, "/t/home", "memo"                => :missing
+  :absolute_as_relative, "/t/home", "/t/srv/latest"       => :place("/t/srv/app/run")
+  :stops_at_link, "/t/home", "start"                      => :place("/t/home/start")
+  :stops_at_link, "/t/home", "live/"                      => :place("/t/srv/app")
+  :follows_one_link, "/t/home", "start"                   => :place("/t/srv/latest")
+  :follows_one_link, "/t/home", "live/../latest"          => :place("/t/srv/app/run")
+  :file_as_folder, "/t/home", "memo/../app"               => :place("/t/srv/app")
+  :file_as_folder, "/t/home", "notes/"                    => :place("/t/home/notes")
+  :file_as_folder, "/t/home", "notes/app"                 => :not_folder
+}
+
+test "a student who counts the link as a folder lands one level too deep" {
+  tree = samples.tree_of(["data", "app/data", "app/link -> ../data"])
+  expect resolve(tree, "/t", "app/link", :target_from_inside_link).answer == :place("/t/app/data")
+}
+
+test "no mistake changes a path through plain folders" {
+  expect misread(each(Mistake.all), "/t/home", "app/../../srv/notes") == :place("/t/srv/notes")
 }
