@@ -1,4 +1,7 @@
 // Trees for the other modules' tests.
+import io
+import system
+import unix { FileControl }
 import ./places
 import ./trees { Entry, Identity, Kind, Tree }
 
@@ -51,4 +54,12 @@ pub fn classroom() -> Tree {
     "srv/app/run",
     "srv/latest -> app/run",
   ])
+}
+
+// Makes a link on the fake disk, in place of whatever had that name.
+pub fn put_link(place: Str, target: Str) {
+  folder = places.parent(place)
+  io.remove(system.any_path(place))
+  opened = io.Folder.open_to_edit(system.any_path(folder))
+  expect FileControl.any_link_in(target, opened.handle, places.path_between(folder, place)) is :done
 }

@@ -1,0 +1,68 @@
+// Everything that the program asks of the real file system. It never opens a file to read it.
+import file_details
+import io
+import system
+import unix { Metadata }
+import ./places { Place }
+import ./trees { Entry, Identity, Kind, Stamp, Tree }
+
+// Records all that's below a folder, without following links. A part that can't be read is noted
+// in the tree, and only an unreadable top is a failure.
+pub fn survey(top: Place) -> Tree {
+  var tree = Tree { top }
+  for place in places.lineage(top) {
+    tree.entries[place] = entry_at(place) else fail io.error(path_of(place), :missing)
+  }
+
+  var waiting = survey_folder(edit tree, top)
+  while waiting.pop() is some(folder) {
+    waiting += survey_folder(edit tree, folder) catch e {
+      tree.unread[folder] = "{e.reason}"
+      continue
+    }
+  }
+
+  tree
+}
+
+// Records what's directly in a folder, and returns the folders among that.
+fn survey_folder(edit tree: Tree, folder: Str) -> List<Place> {
+  var names = List<Text>(), subfolders = List<Place>()
+  for name in io.list_names(path_of(folder)) {
+    place = places.child(folder, name)
+    found = entry_at(place) catch e {
+      tree.unread[place] = "{e.reason}"
+      continue
+    }
+
+    entry = found else continue  // It has been removed since the listing.
+    if entry.kind is :folder { subfolders.push(place) }
+    tree.entries[place] = entry
+    names.push(name)
+  }
+
+  tree.listings[folder] = names
+  subfolders
+}
+
+fn entry_at(place: Str) -> Entry? {
+  found = try file_details.metadata(path_of(place), follow: false)
+  kind: Kind = match found.kind {
+    :folder => :folder
+    :link => :link(system.decode_file_name(file_details.link_target(path_of(place))))
+    else => :file
+  }
+
+  // A folder's time moves whenever any name in it does, which says nothing about the folder itself.
+  changed = if kind is :folder { none } else { some(found.changed) }
+  stamp = Stamp { mode: found.mode, user: found.user, group: found.group, changed }
+  Entry { kind, identity: identity_of(found), stamp }
+}
+
+fn identity_of(found: Metadata) -> Identity {
+  Identity { device: found.device, inode: found.inode }
+}
+
+// The kernel has to get a path exactly as it's spelled, with its `..` steps and its links. A Path
+// that's built in the usual way refuses both.
+fn path_of(text: Str) -> Path { system.any_path(text) }
