@@ -2,8 +2,9 @@
 import file_details
 import io
 import system
-import unix { Metadata }
+import unix { FileInfo, Metadata }
 import ./places { Place }
+import ./routes { Answer }
 import ./trees { Entry, Identity, Kind, Stamp, Tree }
 
 // Records all that's below a folder, without following links. A part that can't be read is noted
@@ -43,6 +44,46 @@ fn survey_folder(edit tree: Tree, folder: Str) -> List<Place> {
 
   tree.listings[folder] = names
   subfolders
+}
+
+// Why an answer can't be relied on.
+pub type Doubt = changed(Place) | kernel_disagrees | unreadable(reason: Text)
+
+// Checks that the kernel gives this answer for the path right now, and that each watched place is
+// still as it was surveyed. Returns none if all is well.
+pub fn find_doubt(tree: Tree, start: Str, path: Str, answer: Answer, watched: [Place]) -> Doubt? {
+  // The kernel is asked first, so that a change made just before it answers is seen below.
+  actual = kernel_answer(start, path) catch e {
+    return find_change(tree, watched) else Doubt.unreadable("{e.reason}")
+  }
+
+  if find_change(tree, watched) is some(doubt) { return doubt }
+  if actual == answer { none } else { :kernel_disagrees }
+}
+
+fn find_change(tree: Tree, watched: [Place]) -> Doubt? {
+  for place in watched {
+    now = entry_at(place) catch e { return :unreadable("{e.reason}") }
+    if now != tree.entries.get(place) { return :changed(place) }
+  }
+
+  none
+}
+
+// Has the kernel resolve the whole path in one lookup, with no help from the survey.
+fn kernel_answer(start: Str, path: Str) -> Answer {
+  whole: Text = if path.starts_with("/") { path } else { places.child(start, path) }
+  FileInfo.forget_causes()
+  place = io.real_path(path_of(whole)) catch e {
+    return match e.reason {
+      :missing => :missing
+      :not_folder => :not_folder
+      :invalid if FileInfo.take_cause(e.reason)?.name() == "ELOOP" => :too_many_links
+      else => fail e
+    }
+  }
+
+  :place(place)
 }
 
 fn entry_at(place: Str) -> Entry? {

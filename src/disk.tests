@@ -25,3 +25,45 @@ test "a folder that can't be read isn't taken to be empty" {
   expect not tree.is_known_absent("/t/srv/app/run")
   expect tree.entries.has("/t/home/notes")
 }
+
+test "the kernel's errors are told apart" {
+  make_tree()
+  put_link("/t/home/loop", "loop")
+  expect kernel_answer("/t/home", "live/../notes") == :place("/t/srv/notes")
+  expect kernel_answer("/t/home", "/t/srv") == :place("/t/srv")
+  expect kernel_answer("/t/home", "none/../notes") == :missing
+  expect kernel_answer("/t/home", "notes/") == :not_folder
+  expect kernel_answer("/t/home", "loop") == :too_many_links
+  expect kernel_answer("/t/home", "n".repeat(5000)) fails io.Error { .. }
+}
+
+fn doubt_about(tree: Tree, answer: Answer = :place("/t/srv/notes")) -> Doubt? {
+  watched = places.with_folders_above(["/t/home/live", "/t/home/absent", "/t/srv/notes"])
+  find_doubt(tree, "/t/home", "live/../notes", answer, watched)
+}
+
+test "only the kernel's own answer is confirmed" {
+  make_tree()
+  tree = survey("/t")
+  expect doubt_about(tree) is none
+  expect doubt_about(tree, :place("/t/home/notes")) == :kernel_disagrees
+  expect doubt_about(tree, :missing) == :kernel_disagrees
+
+  Disk.real_path.answer_next(:failed(:other))
+  expect doubt_about(tree) is some(:unreadable(_))
+}
+
+test "a change to a watched place is noticed, even if the answer is the same" {
+  make_tree()
+  tree = survey("/t")
+  place = each("/t/home/live", "/t/home/absent", "/t/srv/notes")
+  if place == "/t/home/live" { put_link(place, "/t/srv/app") } else { io.save(path_of(place), "") }
+  expect doubt_about(tree) == :changed(place)
+}
+
+test "a change elsewhere is no reason for doubt" {
+  make_tree()
+  tree = survey("/t")
+  io.save("/t/home/unrelated", "")
+  expect doubt_about(tree) is none
+}

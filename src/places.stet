@@ -36,6 +36,11 @@ pub fn lineage(place: Str) -> List<Place> {
   found
 }
 
+// Lists some places and all the folders above them, once each, with a folder before what's in it.
+pub fn with_folders_above(given: [Place]) -> List<Place> {
+  Set.of(given.flat_map(place => lineage(place))).keys().sorted_by(place => names(place))
+}
+
 pub fn is_within(place: Str, folder: Str) -> Bool {
   place == folder or place.starts_with(child(folder, ""))
 }

@@ -22,3 +22,4 @@ test path_between {
 expect child("/", "a") == "/a"
 expect names("//a/./b//").join(" ") == "a . b"
 expect lineage("/a/b").join(" ") == "/ /a /a/b"
+expect with_folders_above(["/a-z", "/a/c", "/a/b"]).join(" ") == "/ /a /a/b /a/c /a-z"

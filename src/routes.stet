@@ -26,6 +26,9 @@ pub data Step { depth: Size, word: Text, move: Move, place: Place }
 // There's no answer if the path leaves the tree, or needs a part that couldn't be surveyed.
 pub data Route { steps: List<Step>, answer: Answer? }
 
+// Every place that a route depends on, whether or not anything was there.
+pub fn Route.visited(self) -> List<Place> { @steps.map(step => step.place) }
+
 // Resolves `path` from the working folder `start`. With no mistake, that's the true route.
 pub fn resolve(tree: Tree, start: Str, path: Str, mistake: Mistake? = none) -> Route {
   var walk = Walk { mistake, start, at: start }
