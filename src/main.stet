@@ -1,23 +1,63 @@
 import cli
 import io
+import system
 import ./disk
+import ./places
 import ./reports
+import ./routes
+import ./trees { Tree }
+import ./wording
 
 // Sets questions about the paths and links in a practice tree.
 type Command =
   | survey(tree: cli.File)  // say what the tree holds, and which mistakes it can reveal
+  | explain(tree: cli.File, path: TypedPath, Explain)  // show one path's route and its misreadings
+
+type TypedPath = Text where not it.is_empty(), "can't be empty"
+
+data Explain {
+  from: TypedPath = ".",  // the working folder, as a path from the tree's top
+}
 
 Command is cli.Cli
+Explain is cli.Cli { from as "--from FOLDER" }
 
-fn run(command: Command) -> u8 {
-  match command {
-    :survey(folder) => io.write_stdout(reports.survey(disk.survey(io.real_path(folder.path()))))
+// The tree was read, but it doesn't allow what was asked for.
+type Refusal { message: Text }
+
+fn survey(folder: cli.File) -> Tree { disk.survey(io.real_path(folder.path())) }
+
+fn explain(tree: Tree, from: Str, path: Str) {
+  start = match routes.resolve(tree, tree.top, from).answer {
+    some(:place(place)) if tree.is_folder(place) => place
+    else => fail Refusal { message: "--from has to name a folder in the tree" }
   }
 
-  0
+  route = routes.resolve(tree, start, path)
+  truth = route.answer else fail Refusal { message: "that path leaves the part that was surveyed" }
+  watched = places.with_folders_above(route.visited() + [start])
+  if disk.find_doubt(tree, start, path, truth, watched) is some(doubt) {
+    fail Refusal { message: wording.doubt(doubt) }
+  }
+
+  io.write_stdout(reports.explanation(tree, start, path, route.steps, truth))
+}
+
+fn run(command: Command) {
+  match command {
+    :survey(folder) => io.write_stdout(reports.survey(survey(folder)))
+    :explain(folder, path, options) => explain(survey(folder), options.from, path)
+  }
 }
 
 fn main() -> u8 {
   command = cli.read<Command>("pathdrill") catch e { return cli.report(e) }
-  run(command) catch e { io.report(2, "pathdrill: {e}") }
+  run(command) catch e {
+    return match e {
+      Refusal(refusal) => io.report(1, "pathdrill: {system.unquoted_line(refusal.message)}")
+      io.Error(failure) => io.report(2, "pathdrill: {failure}")
+    }
+  }
+
+  0
 }

@@ -36,3 +36,8 @@ pub fn Tree.is_folder(self, place: Str) -> Bool {
 pub fn Tree.names_in(self, place: Str) -> [Text] {
   if @listings.get(place) is some(names) { names } else { [] }
 }
+
+// Looks up a place that a route has reached, or that a listing names.
+pub fn Tree.entry(self, place: Str) -> Entry {
+  @entries.get(place) else panic("a place that was reached has an entry")
+}
