@@ -8,6 +8,11 @@ pub const max_links = 40  // Linux follows no more than this many links for one 
 
 pub type Answer = place(Place) | missing | not_folder | too_many_links
 
+// Whether two answers mean the same, as the names of two hard links to one file do.
+pub fn Answer.is_same(self, other: Answer, tree: Tree) -> Bool {
+  self == other or (self is :place(one) and other is :place(two) and tree.is_one_file(one, two))
+}
+
 pub type Move =
   | restart
   | stay

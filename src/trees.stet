@@ -32,6 +32,12 @@ pub fn Tree.is_folder(self, place: Str) -> Bool {
   @entries.get(place) is some(entry) and entry.kind is :folder
 }
 
+pub fn Tree.is_one_file(self, place: Str, other: Str) -> Bool {
+  @entries.get(place) is some(one)
+    and @entries.get(other) is some(two)
+    and one.identity == two.identity
+}
+
 // Returns the names that are known to be in a folder. Anything else has none.
 pub fn Tree.names_in(self, place: Str) -> [Text] {
   if @listings.get(place) is some(names) { names } else { [] }

@@ -1,0 +1,68 @@
+import ./mistakes { Mistake }
+import ./places { Place }
+import ./routes { Answer, resolve }
+import ./trees { Tree }
+
+pub data Misreading { mistake: Mistake, answer: Answer }
+
+// A path on which the readings disagree, so that it's worth asking about.
+pub type Puzzle {
+  pub readonly start: Place,
+  pub readonly path: Text,
+  pub readonly truth: Answer,
+  pub readonly misreadings: List<Misreading>,
+}
+  claim not @misreadings.is_empty()
+  claim every misreading in @misreadings { misreading.answer != @truth }
+
+// Reads a path in every way. Returns none if they all agree, or if a student's answer couldn't be
+// traced to its mistake: when a reading leaves the survey, or two reach one file by different
+// names.
+pub fn Puzzle.of(tree: Tree, start: Str, path: Str) -> Puzzle? {
+  claim if result is some(puzzle) {
+    puzzle.start == start
+      and puzzle.path == path
+      and resolve(tree, start, path).answer == puzzle.truth
+  }
+
+  claim if result is some(puzzle) {
+    every wrong in puzzle.misreadings {
+      resolve(tree, start, path, wrong.mistake).answer == wrong.answer
+    }
+  }
+
+  truth = try resolve(tree, start, path).answer
+  var misreadings = List<Misreading>(), seen: List<Answer> = [truth]
+  for mistake in Mistake.all {
+    answer = try resolve(tree, start, path, mistake).answer
+    if seen.any(other => other != answer and other.is_same(answer, tree)) { return none }
+    seen.push_unique(answer)
+    if answer != truth { misreadings.push(Misreading { mistake, answer }) }
+  }
+
+  if misreadings.is_empty() { none } else { Puzzle { start, path, truth, misreadings } }
+}
+
+// Returns the mistakes that explain a student's answer.
+pub fn Puzzle.blame(self, answer: Answer) -> List<Mistake> {
+  claim every mistake in result { @misreadings.has(Misreading { mistake, answer }) }
+  claim every wrong in @misreadings {
+    if wrong.answer == answer { result.has(wrong.mistake) }
+  }
+
+  // Nobody is accused of a mistake for being right.
+  claim if answer == @truth { result.is_empty() }
+
+  @misreadings.filter(wrong => wrong.answer == answer).map(wrong => wrong.mistake)
+}
+
+// Whether a student with this mistake would get the puzzle wrong.
+pub fn Puzzle.reveals(self, mistake: Mistake) -> Bool {
+  @misreadings.any(wrong => wrong.mistake == mistake)
+}
+
+// Whether that student's wrong answer would be one that no other mistake gives.
+pub fn Puzzle.isolates(self, mistake: Mistake) -> Bool {
+  own = @misreadings.first_where(wrong => wrong.mistake == mistake) else return false
+  @misreadings.count(wrong => wrong.answer == own.answer) == 1
+}
