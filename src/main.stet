@@ -1,6 +1,8 @@
 import cli
 import io
+import random
 import system
+import ./candidates
 import ./disk
 import ./places
 import ./reports
@@ -27,6 +29,11 @@ type Refusal { message: Text }
 
 fn survey(folder: cli.File) -> Tree { disk.survey(io.real_path(folder.path())) }
 
+fn describe(tree: Tree) {
+  var rng = random.new(0)  // The same tree always gets the same report.
+  io.write_stdout(reports.survey(tree, candidates.find_puzzles(tree, edit rng)))
+}
+
 fn explain(tree: Tree, from: Str, path: Str) {
   start = match routes.resolve(tree, tree.top, from).answer {
     some(:place(place)) if tree.is_folder(place) => place
@@ -45,7 +52,7 @@ fn explain(tree: Tree, from: Str, path: Str) {
 
 fn run(command: Command) {
   match command {
-    :survey(folder) => io.write_stdout(reports.survey(survey(folder)))
+    :survey(folder) => describe(survey(folder))
     :explain(folder, path, options) => explain(survey(folder), options.from, path)
   }
 }

@@ -10,10 +10,17 @@ fn with_tree(scene: fn()) {
   })
 }
 
-test "survey counts what's in the tree" with scenarios {
+test "survey counts what's in the tree, and says what it lacks" with scenarios {
   with_tree(() => {
-    expect run_command("survey /t")
-      == CommandResult { stdout: "/t holds 3 folders, 3 files and 1 link.\n" }
+    report = run_command("survey /t")
+    expect report.exit_code == 0 and report.stderr == ""
+    expect report.stdout.starts_with("/t holds 3 folders, 3 files and 1 link.\n")
+    expect report.stdout.ends_with("""
+      To test the rest, add:
+        a link with an absolute target inside the tree
+        a link to another link
+
+      """)
   })
 }
 

@@ -22,3 +22,16 @@ pub fn Mistake.correction(self) -> Str {
     :file_as_folder => "Only a folder, or a link to one, can have a slash after it."
   }
 }
+
+// What a tree has to have before a question can reveal the mistake.
+pub fn Mistake.needs(self) -> Str {
+  match self {
+    :cancels_parent => "a link to a folder that has a different parent"
+    :target_from_working_folder => "a link in a subfolder, to a name beside it"
+    :target_from_inside_link => "a link in a subfolder, whose target begins with ../"
+    :absolute_as_relative => "a link with an absolute target inside the tree"
+    :stops_at_link => "a link to anything inside the tree"
+    :follows_one_link => "a link to another link"
+    :file_as_folder => "a file"
+  }
+}

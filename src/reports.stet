@@ -1,11 +1,28 @@
 // What the instructor's commands print.
+import unicode
 import ./mistakes { Mistake }
+import ./puzzles { Puzzle }
 import ./quoting { quoted }
 import ./routes { Answer, Step }
 import ./trees { Tree }
 import ./wording
 
-pub fn survey(tree: Tree) -> Text {
+pub fn survey(tree: Tree, pool: [Puzzle]) -> Text { "{contents(tree)}\n{coverage(pool)}" }
+
+fn coverage(pool: [Puzzle]) -> Text {
+  var rows: List<List<Text>> = [["Mistake", "Questions", "That single it out"]], advice = ""
+  for mistake in Mistake.all {
+    revealing = pool.count(puzzle => puzzle.reveals(mistake))
+    isolating = pool.count(puzzle => puzzle.isolates(mistake))
+    rows.push([mistake.title, "{revealing}", "{isolating}"])
+    if revealing == 0 { advice += "  {mistake.needs()}\n" }
+  }
+
+  counts = unicode.format_table(rows, [:left, :right, :right])
+  if advice.is_empty() { counts } else { "{counts}\nTo test the rest, add:\n{advice}" }
+}
+
+fn contents(tree: Tree) -> Text {
   var folders = 0, files = 0, links = 0
   for place, entry in tree.entries {
     if place.size <= tree.top.size { continue }  // That's the top, or a folder above it.
