@@ -1,5 +1,6 @@
 // Trees for the other modules' tests.
 import io
+import random { Rng }
 import system
 import unix { FileControl }
 import ./places
@@ -54,6 +55,28 @@ pub fn classroom() -> Tree {
     "srv/app/run",
     "srv/latest -> app/run",
   ])
+}
+
+// A small tree with few names, so that links often meet each other. It has hard links too.
+pub fn random_tree(edit rng: Rng) -> Tree {
+  words = ["a", "b", "c", "..", ".."]
+  var lines: List<Text> = ["original"], waiting: List<Text> = [""]
+  while waiting.pop() is some(folder) {
+    for name in words[..3] {
+      roll = rng.below(10)
+      if roll < 4 and folder.count("/") < 2 {
+        lines.push("{folder}{name}/")
+        waiting.push("{folder}{name}/")
+      } else if roll < 7 {
+        target = List.filled_by(1 + rng.below(3), _ => words[rng.below(words.size)]).join("/")
+        lines.push("{folder}{name} -> {if rng.chance(0.2) { "/t/" } else { "" }}{target}")
+      } else {
+        lines.push("{folder}{name}{if roll == 9 { " = original" } else { "" }}")
+      }
+    }
+  }
+
+  tree_of(lines.map(line => line[..]))
 }
 
 // Makes a link on the fake disk, in place of whatever had that name.

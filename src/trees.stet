@@ -28,6 +28,11 @@ pub fn Tree.is_known_absent(self, place: Str) -> Bool {
   not @entries.has(place) and not @unread.has(place) and @listings.has(places.parent(place))
 }
 
+// Whether something is at this place, and it's the top or below it.
+pub fn Tree.holds(self, place: Str) -> Bool {
+  @entries.has(place) and places.is_within(place, @top)
+}
+
 pub fn Tree.is_folder(self, place: Str) -> Bool {
   @entries.get(place) is some(entry) and entry.kind is :folder
 }

@@ -1,0 +1,91 @@
+// Turns a puzzle into a multiple-choice question.
+import random { Rng }
+import ./mistakes { Mistake }
+import ./places { Place }
+import ./puzzles { Puzzle }
+import ./routes { Answer, resolve }
+import ./trees { Tree }
+import ./wording
+
+// A question has more choices than this only if its readings give more answers.
+const usual_choices = 4
+
+pub data Choice { answer: Answer, label: Text }
+
+pub type Question {
+  pub readonly puzzle: Puzzle,
+  pub readonly choices: List<Choice>,
+  // The question's files: all that it shows, and the names that it relies on being absent.
+  pub readonly watched: List<Place>,
+}
+
+pub fn Question.new(tree: Tree, puzzle: Puzzle, edit rng: Rng) -> Question {
+  claim result.puzzle == puzzle
+  claim are_distinct(tree, result.choices)
+  claim result.choices.any(choice => choice.answer == puzzle.truth)
+
+  watched = visited_by_any_reading(tree, puzzle)
+  var choices: List<Choice> = [choice_of(tree, puzzle.truth)]
+  for wrong in puzzle.misreadings { offer(edit choices, tree, wrong.answer, edit rng) }
+  for filler in fillers(tree, watched, edit rng) {
+    if choices.size < usual_choices { offer(edit choices, tree, filler, edit rng) }
+  }
+
+  Question { puzzle, choices, watched }
+}
+
+// No two choices read the same, give the same answer or name the same file.
+spec fn are_distinct(tree: Tree, choices: [Choice]) -> Bool {
+  every i in 0..choices.size {
+    every j in 0..choices.size {
+      if i != j { differ(tree, choices[i], choices[j]) }
+    }
+  }
+}
+
+spec fn differ(tree: Tree, one: Choice, other: Choice) -> Bool {
+  one.label != other.label
+    and one.answer != other.answer
+    and not (one.answer is :place(a)
+      and other.answer is :place(b)
+      and tree.entries.get(a) is some(x)
+      and tree.entries.get(b) is some(y)
+      and x.identity == y.identity)
+}
+
+fn choice_of(tree: Tree, answer: Answer) -> Choice {
+  Choice { answer, label: wording.answer(tree, answer) }
+}
+
+// Adds a choice at a random position, unless there's one like it already.
+fn offer(edit choices: List<Choice>, tree: Tree, answer: Answer, edit rng: Rng) {
+  claim if are_distinct(tree, old choices) { are_distinct(tree, choices) }
+  claim every kept in old choices { choices.has(kept) }
+
+  choice = choice_of(tree, answer)
+  if choices.any(other => other.label == choice.label or other.answer.is_same(answer, tree)) {
+    return
+  }
+
+  choices.insert(rng.below(choices.size + 1), choice)
+}
+
+fn visited_by_any_reading(tree: Tree, puzzle: Puzzle) -> List<Place> {
+  var visited = resolve(tree, puzzle.start, puzzle.path).visited()
+  for mistake in Mistake.all {
+    visited += resolve(tree, puzzle.start, puzzle.path, mistake).visited()
+  }
+
+  places.with_folders_above(visited + [puzzle.start])
+}
+
+// Plausible answers to make up the numbers. Errors are among them, so that seeing one is no hint.
+fn fillers(tree: Tree, watched: [Place], edit rng: Rng) -> List<Answer> {
+  var answers: List<Answer> = [:missing, :not_folder]
+  for place in watched {
+    if tree.holds(place) { answers.push(:place(place)) }
+  }
+
+  rng.shuffle(edit answers)
+  answers + [:too_many_links]  // This is seldom believable, so it's the last resort.
+}
