@@ -1,0 +1,42 @@
+import ./samples
+
+fn puzzle_at(start: Str, path: Str) -> Puzzle {
+  Puzzle.of(samples.classroom(), start, path) else panic("no puzzle")
+}
+
+// Each letter is an answer. r is right, c is canceling's alone, w is the working folder's alone, s
+// is shared by the two mistakes about relative targets, and x is no mistake's.
+fn history_of(letters: Str) -> List<Response> {
+  puzzle = puzzle_at("/t/home/app", "../live/../notes")
+  letters.bytes.map(letter => match letter {
+    'r' => Response { puzzle, answer: puzzle.truth }
+    'c' => Response { puzzle, answer: :place("/t/home/notes") }
+    's' => Response { puzzle, answer: :missing }
+    'w' => Response {
+      puzzle: puzzle_at("/t/home", "../srv/latest"),
+      answer: :place("/t/home/app/run"),
+    }
+    else => Response { puzzle, answer: :not_folder }
+  })
+}
+
+fn diagnosed(letters: Str) -> Text {
+  findings(history_of(letters))
+    .map(found => "{found.standing.name} {found.mistake.name}")
+    .join(", ")
+}
+
+test diagnosed {
+  ""      => ""
+  "rr"    => ""
+  "xxx"   => ""
+  "c"     => "possible cancels_parent"
+  "cc"    => "likely cancels_parent"
+  "rcrc"  => "possible cancels_parent"
+  "ccr"   => "likely cancels_parent"
+  "ccrr"  => "overcome cancels_parent"
+  "ccrx"  => "possible cancels_parent"
+  "ccrrc" => "likely cancels_parent"
+  "sss"   => "possible target_from_working_folder, possible target_from_inside_link"
+  "sw"    => "likely target_from_working_folder"
+}
