@@ -79,12 +79,18 @@ fn ending_of(tree: Tree, link: Str, answer: Answer?) -> Ending {
   }
 }
 
-// Picks working folders: the anchor's own, some above and below it, and some from anywhere.
+// Picks working folders: the anchor's own, some above and below it, the one where its chain of
+// links ends, and some from anywhere.
 fn starts(tree: Tree, anchor: Str, folders: [Place], edit rng: Rng) -> List<Place> {
   home = places.parent(anchor)
   beside = tree.names_in(home).map(name => places.child(home, name))
   var picked: List<Place> = [home, tree.top]
   if home != tree.top { picked.push(places.parent(home)) }
+  steps = routes.resolve(tree, tree.top, anchor).steps
+  if steps.last_where(step => step.move is :follow(_)) is some(last_link) {
+    picked.push_unique(places.parent(last_link.place))
+  }
+
   picked += rng.sample(beside.filter(place => tree.is_folder(place)), 1)
   picked + rng.sample(folders, 2)
 }

@@ -56,6 +56,10 @@ pub fn Puzzle.blame(self, answer: Answer) -> List<Mistake> {
   @misreadings.filter(wrong => wrong.answer == answer).map(wrong => wrong.mistake)
 }
 
+pub fn Puzzle.answer_under(self, mistake: Mistake) -> Answer {
+  @misreadings.first_where(wrong => wrong.mistake == mistake)?.answer else @truth
+}
+
 // Whether a student with this mistake would get the puzzle wrong.
 pub fn Puzzle.reveals(self, mistake: Mistake) -> Bool {
   @misreadings.any(wrong => wrong.mistake == mistake)

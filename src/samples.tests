@@ -49,6 +49,7 @@ pub fn classroom() -> Tree {
     "home/live -> ../srv/app",
     "home/memo -> /t/srv/notes",
     "home/start -> ../srv/latest",
+    "home/again -> memo",
     "home/gone -> nowhere",
     "home/loop -> loop",
     "srv/notes",

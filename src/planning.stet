@@ -1,0 +1,75 @@
+// Chooses the next question from the answers so far.
+import ./diagnosis { Finding, Response }
+import ./mistakes { Mistake }
+import ./places
+import ./puzzles { Puzzle }
+
+// After this many questions running on one mistake, the drill takes a turn on something else, or a
+// student's second mistake would never be found.
+const longest_run = 2
+
+const names_in_short_path = 4
+
+// Returns the position of the most useful puzzle.
+pub fn pick(pool: [Puzzle], history: [Response]) -> Int? {
+  findings = diagnosis.findings(history)
+  suspects = to_follow_up(findings, history)
+  held = findings.filter(found => found.standing != :overcome).map(found => found.mistake)
+  times_tested = Mistake.all.map(mistake => history.count(past => is_fair_test(past, mistake)))
+  pool.find_max_by(puzzle => {
+    (insight(puzzle, suspects, held), novelty(puzzle, times_tested, held), appeal(puzzle, history))
+  })
+}
+
+// An answer that another mistake explains says little about this one.
+fn is_fair_test(response: Response, mistake: Mistake) -> Bool {
+  response.puzzle.reveals(mistake) and response.blamed().all(blamed => blamed == mistake)
+}
+
+// A doubt is settled before a mistake that's already known is practiced.
+fn to_follow_up(findings: [Finding], history: [Response]) -> List<Mistake> {
+  latest = history.last() else return []
+  var to_settle = List<Mistake>(), to_practice = List<Mistake>()
+  for Finding { mistake, standing, .. } in findings {
+    run = history.last_items(longest_run).count(past => past.puzzle.reveals(mistake))
+    match standing {
+      :possible => if run < longest_run or latest.blamed().has(mistake) { to_settle.push(mistake) }
+      :likely => if run < longest_run { to_practice.push(mistake) }
+      :overcome => {}
+    }
+  }
+
+  if to_settle.is_empty() { to_practice } else { to_settle }
+}
+
+// How much a puzzle would say about the suspects. Telling them apart comes first, then telling them
+// from other mistakes, and then testing them at all.
+fn insight(puzzle: Puzzle, suspects: [Mistake], held: [Mistake]) -> (Int, Int, Int, Bool) {
+  (
+    Set.of(suspects.map(mistake => puzzle.answer_under(mistake))).size,
+    suspects.count(mistake => puzzle.isolates(mistake)),
+    suspects.count(mistake => puzzle.reveals(mistake)),
+    not suspects.is_empty() and not is_masked(puzzle, suspects, held),
+  )
+}
+
+// This is highest for a clean test of the least tested mistake.
+fn novelty(puzzle: Puzzle, times_tested: [Int], held: [Mistake]) -> (Bool, Int, Bool) {
+  scores = puzzle.misreadings.map(wrong => {
+    mistake = wrong.mistake
+    (not is_masked(puzzle, [mistake], held), -times_tested[Int(mistake)], puzzle.isolates(mistake))
+  })
+
+  scores.max() else panic("a puzzle has a misreading")
+}
+
+// Whether another mistake that the student seems to hold might lead them astray first.
+fn is_masked(puzzle: Puzzle, sought: [Mistake], held: [Mistake]) -> Bool {
+  held.any(other => not sought.has(other) and puzzle.reveals(other))
+}
+
+// Breaks ties in favor of a change of answer and a short path.
+fn appeal(puzzle: Puzzle, history: [Response]) -> (Bool, Bool) {
+  is_fresh = history.last_items(longest_run).all(past => past.puzzle.truth != puzzle.truth)
+  (is_fresh, places.names(puzzle.path).size <= names_in_short_path)
+}
