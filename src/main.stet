@@ -4,6 +4,7 @@ import random
 import system
 import ./candidates
 import ./disk
+import ./drills
 import ./places
 import ./reports
 import ./routes
@@ -12,22 +13,38 @@ import ./wording
 
 // Sets questions about the paths and links in a practice tree.
 type Command =
+  | drill(tree: cli.File, Drill)  // ask a student questions
   | survey(tree: cli.File)  // say what the tree holds, and which mistakes it can reveal
   | explain(tree: cli.File, path: TypedPath, Explain)  // show one path's route and its misreadings
 
 type TypedPath = Text where not it.is_empty(), "can't be empty"
+
+type Count = Int where it >= 1, "has to be at least 1"
+
+data Drill {
+  questions: Count = 10,  // how many answers to grade
+  seed: u64?,             // repeat a drill: the same seed, tree and answers give the same questions
+}
 
 data Explain {
   from: TypedPath = ".",  // the working folder, as a path from the tree's top
 }
 
 Command is cli.Cli
+Drill is cli.Cli { questions as "-n --questions" }
 Explain is cli.Cli { from as "--from FOLDER" }
 
 // The tree was read, but it doesn't allow what was asked for.
 type Refusal { message: Text }
 
 fn survey(folder: cli.File) -> Tree { disk.survey(io.real_path(folder.path())) }
+
+fn drill(take tree: Tree, options: Drill) {
+  seed = options.seed else Random.bytes(8).load_le64(0)
+  drills.run(tree, options.questions, random.new(seed)) catch drills.NoQuestions(_) {
+    fail Refusal { message: "no question could be set and confirmed. Try `pathdrill survey`" }
+  }
+}
 
 fn describe(tree: Tree) {
   var rng = random.new(0)  // The same tree always gets the same report.
@@ -52,6 +69,7 @@ fn explain(tree: Tree, from: Str, path: Str) {
 
 fn run(command: Command) {
   match command {
+    :drill(folder, options) => drill(survey(folder), options)
     :survey(folder) => describe(survey(folder))
     :explain(folder, path, options) => explain(survey(folder), options.from, path)
   }

@@ -1,5 +1,5 @@
 // These tests run the real main on a simulated machine.
-import server/scenarios { CommandResult, run_command }
+import server/scenarios { CommandResult, HostProcess, becomes_true, run_command, start_command }
 import ./samples { put_link }
 
 fn with_tree(scene: fn()) {
@@ -66,5 +66,83 @@ test "explain doesn't guess at what's outside the tree" with scenarios {
     }
 
     expect run_command("explain /t ''").exit_code == 2
+  })
+}
+
+test "a drill grades as many answers as were asked for, and a seed repeats it" with scenarios {
+  with_tree(() => {
+    session = run_command("drill /t -n 3 --seed 1", input: "a\nwhat?\n\nB\nc\nd\n")
+    expect session.exit_code == 0 and session.stderr == ""
+    expect session.stdout.count("Your answer (") == 5
+    expect session.stdout.count("Linux gives") == 3
+    expect session.stdout.contains("You got {session.stdout.count("Right.")} of 3 right.\n")
+    expect run_command("drill /t -n 3 --seed 1", input: "a\nwhat?\n\nB\nc\n") == session
+  })
+}
+
+test "a student can stop early" with scenarios {
+  with_tree(() => {
+    for input in ["a\nq\nb\n", "a"] {
+      session = run_command("drill /t", input: input)
+      expect session.exit_code == 0 and session.stdout.contains(" of 1 right.\n")
+    }
+  })
+}
+
+test "a small tree runs out of questions, and an empty one has none" with scenarios {
+  with_tree(() => {
+    session = run_command("drill /t/srv/app", input: "a\n".repeat(10))
+    expect session.exit_code == 0 and session.stdout.contains("There are no more questions")
+
+    io.make_folders("/empty")
+    expect run_command("drill /empty") == CommandResult {
+      exit_code: 1,
+      stderr: "pathdrill: no question could be set and confirmed. Try `pathdrill survey`\n",
+    }
+
+    expect run_command("drill /t -n 0").exit_code == 2
+  })
+}
+
+fn wait_for_prompt(student: HostProcess, number: Int) {
+  expect becomes_true(1m, () => student.stdout().count("Your answer (") == number)
+}
+
+// Every question about this tree involves its link or one of its files.
+fn change_everything() {
+  put_link("/t/home/live", "../srv")
+  for name in ["home/notes", "srv/notes", "srv/app/run"] {
+    io.save(system.any_path("/t/{name}"), "new")
+  }
+}
+
+test "a change withdraws every student's open question, and the drills go on" with scenarios {
+  with_tree(() => {
+    students = [start_command("drill /t -n 1"), start_command("drill /t -n 1")]
+    for student in students { wait_for_prompt(student, 1) }
+    change_everything()
+    for student in students { student.type_text("a\n") }
+    for student in students {
+      wait_for_prompt(student, 2)
+      expect student.stdout().contains("This question is withdrawn, since /t/")
+      expect not student.stdout().contains("Linux gives")
+
+      student.type_text("a\n")
+      expect student.wait_for_exit(1m) == 0
+      expect student.stdout().contains(" of 1 right. 1 question was withdrawn.\n")
+    }
+  })
+}
+
+test "a student still gets their results if the tree is removed" with scenarios {
+  with_tree(() => {
+    student = start_command("drill /t")
+    student.type_text("a\n")
+    wait_for_prompt(student, 2)
+    io.remove_tree("/t")
+    student.type_text("a\n")
+    expect student.wait_for_exit(1m) == 2
+    expect student.stdout().contains(" of 1 right. 1 question was withdrawn.\n")
+    expect student.stderr() == "pathdrill: \"/t\": no such file or folder\n"
   })
 }

@@ -1,0 +1,107 @@
+// One student's session: ask, confirm, grade, and choose what to ask next.
+import io
+import random { Rng }
+import ./candidates
+import ./diagnosis { Response }
+import ./disk { Doubt }
+import ./places { Place }
+import ./planning
+import ./puzzles { Puzzle }
+import ./questions { Choice, Question }
+import ./screens { Reply }
+import ./trees { Tree }
+import ./wording
+
+pub data NoQuestions {}
+
+// Goes on until `count` answers are graded, the student stops, or there's nothing left to ask.
+pub fn run(take tree: Tree, count: Int, take rng: Rng) {
+  pool = candidates.find_puzzles(tree, edit rng)
+  var drill = Drill { tree, pool, rng }
+
+  // A student keeps their results even if the tree is taken away partway through.
+  drill.ask_all(count) catch e {
+    io.write_stdout(screens.summary(drill.history, drill.withdrawn))
+    fail e
+  }
+
+  if not drill.has_asked { fail NoQuestions {} }
+  io.write_stdout(screens.summary(drill.history, drill.withdrawn))
+}
+
+type Drill {
+  tree: Tree,
+  pool: List<Puzzle>,
+  rng: Rng,
+  used: Set<(Place, Text)> = Set(),  // so that a new survey doesn't bring back an old question
+  history: List<Response> = [],
+  withdrawn: Size = 0,
+  has_asked: Bool = false,
+}
+
+fn Drill.ask_all(edit self, count: Int) {
+  var input = io.stdin()
+  while @history.size < count {
+    question = @next_question() else {
+      if @has_asked {
+        io.write_stdout("There are no more questions to ask about this tree.\n")
+      }
+
+      return
+    }
+
+    @has_asked = true
+    io.write_stdout(screens.question(@tree, question, @history.size + 1, count))
+    match take_answer(@tree, question, edit input) {
+      :stopped => return
+      :confirmed(response) => {
+        io.write_stdout(screens.verdict(@tree, response))
+        @history.push(response)
+      }
+      :withdrawn(doubt) => {
+        @withdrawn += 1
+        io.write_stdout("This question is withdrawn, since {wording.doubt(doubt)}.\n\n")
+        if doubt is :changed(_) { @survey_again() }
+      }
+    }
+  }
+}
+
+// Passes over any question that's already doubtful, so that the student doesn't spend time on it.
+fn Drill.next_question(edit self) -> Question? {
+  loop {
+    puzzle = @pool.swap_remove(try planning.pick(@pool, @history))
+    @used.add((puzzle.start, puzzle.path))
+    question = Question.new(@tree, puzzle, edit @rng)
+    doubt = doubt_about(@tree, question) else return question
+    if doubt is :changed(_) { @survey_again() }
+  }
+}
+
+fn Drill.survey_again(edit self) {
+  @tree = disk.survey(@tree.top)
+  @pool = candidates.find_puzzles(@tree, edit @rng)
+  @pool.retain(puzzle => not @used.has((puzzle.start, puzzle.path)))
+}
+
+type Outcome = confirmed(Response) | withdrawn(Doubt) | stopped
+
+fn take_answer(tree: Tree, question: Question, edit input: io.Reader) -> Outcome {
+  :choose(choice) = read_reply(question.choices, edit input) else return :stopped
+  if doubt_about(tree, question) is some(doubt) { return :withdrawn(doubt) }
+  :confirmed(Response { puzzle: question.puzzle, answer: choice.answer })
+}
+
+fn doubt_about(tree: Tree, question: Question) -> Doubt? {
+  puzzle = question.puzzle
+  disk.find_doubt(tree, puzzle.start, puzzle.path, puzzle.truth, question.watched)
+}
+
+fn read_reply(choices: [Choice], edit input: io.Reader) -> Reply {
+  loop {
+    io.write_stdout(screens.prompt(choices))
+    line = input.read_line()
+    io.write_stdout("\n")
+    if screens.parse_reply(line else return :stop, choices) is some(reply) { return reply }
+  }
+}
