@@ -50,6 +50,7 @@ fn Drill.ask_all(edit self, count: Int) {
       return
     }
 
+    if not @has_asked { io.write_stdout(screens.introduction) }
     @has_asked = true
     io.write_stdout(screens.question(@tree, question, @history.size + 1, count))
     match take_answer(@tree, question, edit input) {

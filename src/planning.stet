@@ -68,8 +68,10 @@ fn is_masked(puzzle: Puzzle, sought: [Mistake], held: [Mistake]) -> Bool {
   held.any(other => not sought.has(other) and puzzle.reveals(other))
 }
 
-// Breaks ties in favor of a change of answer and a short path.
-fn appeal(puzzle: Puzzle, history: [Response]) -> (Bool, Bool) {
+// Breaks ties in favor of a change of answer and a short path. Most puzzles end in an error, which
+// is dull and easy to guess, so two questions in three prefer a path that arrives somewhere.
+fn appeal(puzzle: Puzzle, history: [Response]) -> (Bool, Bool, Bool) {
+  suits_turn = puzzle.truth is :place(_) or history.size % 3 == 2
   is_fresh = history.last_items(longest_run).all(past => past.puzzle.truth != puzzle.truth)
-  (is_fresh, places.names(puzzle.path).size <= names_in_short_path)
+  (suits_turn, is_fresh, places.names(puzzle.path).size <= names_in_short_path)
 }

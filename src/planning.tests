@@ -65,4 +65,8 @@ test "after an answer that two mistakes predict, the next question tells them ap
     != next.answer_under(:target_from_inside_link)
 }
 
+test "most of a drill's paths lead somewhere" {
+  expect drill([], each(0..3), 12).count(past => past.puzzle.truth is :place(_)) > 6
+}
+
 expect pick([], []) is none

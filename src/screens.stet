@@ -8,6 +8,13 @@ import ./routes
 import ./trees { Tree }
 import ./wording
 
+pub const introduction = """
+  Each question shows the part of the tree that it needs, and -> marks a symbolic link.
+  If a path asks for a name that isn't shown, that name doesn't exist.
+
+
+  """
+
 pub fn question(tree: Tree, asked: Question, number: Int, count: Int) -> Text {
   var text = "Question {number} of {count}\n\n{listing(tree, asked.watched)}\n"
   text += "Your working folder is {quoted(asked.puzzle.start)}\n"
