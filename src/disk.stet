@@ -52,6 +52,12 @@ pub type Doubt = changed(Place) | kernel_disagrees | unreadable(reason: Text)
 // Checks that the kernel gives this answer for the path right now, and that each watched place is
 // still as it was surveyed. Returns none if all is well.
 pub fn find_doubt(tree: Tree, start: Str, path: Str, answer: Answer, watched: [Place]) -> Doubt? {
+  claim if result is none {
+    last kernel_answer(start, path) returned given and given == answer
+  }
+
+  claim if result is none { last find_change(watched: watched) returned none }
+
   // The kernel is asked first, so that a change made just before it answers is seen below.
   actual = kernel_answer(start, path) catch e {
     return find_change(tree, watched) else Doubt.unreadable("{e.reason}")
@@ -62,6 +68,12 @@ pub fn find_doubt(tree: Tree, start: Str, path: Str, answer: Answer, watched: [P
 }
 
 fn find_change(tree: Tree, watched: [Place]) -> Doubt? {
+  claim if result is none {
+    every place in watched {
+      any entry_at(seen) returned now { seen == place and now == tree.entries.get(place) }
+    }
+  }
+
   for place in watched {
     now = entry_at(place) catch e { return :unreadable("{e.reason}") }
     if now != tree.entries.get(place) { return :changed(place) }

@@ -40,6 +40,10 @@ type Drill {
 }
 
 fn Drill.ask_all(edit self, count: Int) {
+  claim before screens.verdict(_, response) {
+    last take_answer returned outcome and outcome == :confirmed(response)
+  }
+
   var input = io.stdin()
   while @history.size < count {
     question = @next_question() else {
@@ -88,6 +92,20 @@ fn Drill.survey_again(edit self) {
 type Outcome = confirmed(Response) | withdrawn(Doubt) | stopped
 
 fn take_answer(tree: Tree, question: Question, edit input: io.Reader) -> Outcome {
+  // The disk is checked after the student's one reply, and never while they're still thinking.
+  claim before disk.find_doubt(_, _, _, _, _) { read_reply returned _ }
+  claim read_reply.calls.size == 1
+
+  claim if succeeds and result is :confirmed(response) {
+    response.puzzle == question.puzzle
+      and last disk.find_doubt(
+        start: question.puzzle.start,
+        path: question.puzzle.path,
+        answer: question.puzzle.truth,
+        watched: question.watched,
+      ) returned none
+  }
+
   :choose(choice) = read_reply(question.choices, edit input) else return :stopped
   if doubt_about(tree, question) is some(doubt) { return :withdrawn(doubt) }
   :confirmed(Response { puzzle: question.puzzle, answer: choice.answer })

@@ -11,6 +11,9 @@ import ./routes
 import ./trees { Tree }
 import ./wording
 
+// Nothing on disk is ever changed.
+claim never uses files except [files.read]
+
 // Sets questions about the paths and links in a practice tree.
 type Command =
   | drill(tree: cli.File, Drill)  // ask a student questions
