@@ -40,3 +40,14 @@ test "the right choice has no favorite position" {
     expect 30 <= positions.count(found => found == position) <= 70
   }
 }
+
+test "what a question shows is enough to answer it, rightly or under any mistake" (seed: u16) {
+  var rng = random.new(seed)
+  tree = samples.random_tree(edit rng)
+  for puzzle in candidates.find_puzzles(tree, edit rng).first_items(30) {
+    watched = Question.new(tree, puzzle, edit rng).watched
+    var shown = copy tree
+    shown.entries.retain((place, _) => watched.has(place))
+    expect Puzzle.of(shown, puzzle.start, puzzle.path) == puzzle
+  }
+}
