@@ -18,3 +18,22 @@
 5. Exactly one choice is right, and at least one wrong choice is where a known mistake leads.
 6. The route that I'm shown is the one that Linux takes.
 7. The drill never changes the practice tree.
+
+## Other rules
+- A question asks what opening a path gives, which is the kernel's reading. A shell's `cd` cancels
+  `..` by itself unless it's given `-P`, so it's no way to check an answer. `realpath -e` is.
+- An error is one answer, whichever name caused it, since that's all that the kernel reports.
+- A path isn't asked about if any reading of it leaves the tree or needs a part that couldn't be
+  read, or if two readings reach one file by different hard links. `survey` lists the unread parts.
+- A question has four choices, or more if its readings give more answers.
+- A question that can't be confirmed before it's shown is passed over silently. One that can't be
+  confirmed after the reply is withdrawn and replaced. After a change, the tree is surveyed again.
+- No question comes up twice in a drill, even if it was withdrawn. Questions are built around a
+  sample of each sort of link, so `survey` counts one sample's, and a very long drill can run out.
+- `q` or the end of input stops a drill and prints its summary. Any other stray reply is asked again.
+- A mistake is "likely" once it has predicted at least two answers, one of them alone, and more than
+  half of those that could show it. It's "since corrected" if the last two of those were right, and
+  otherwise "possible". An answer that several mistakes predict stops counting against the others
+  once one of them has been singled out.
+- After two questions running on a likely mistake, the drill takes a turn on something else.
+- Names are shown as bash would need them typed. Pipes, sockets and devices are called files.
