@@ -97,6 +97,10 @@ fn take_answer(tree: Tree, question: Question, edit input: io.Reader) -> Outcome
   claim read_reply.calls.size == 1
 
   claim if succeeds and result is :confirmed(response) {
+    last read_reply returned reply and reply is :choose(chosen) and chosen.answer == response.answer
+  }
+
+  claim if succeeds and result is :confirmed(response) {
     response.puzzle == question.puzzle
       and last disk.find_doubt(
         start: question.puzzle.start,
