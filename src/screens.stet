@@ -60,6 +60,13 @@ pub fn parse_reply(line: [u8], choices: [Choice]) -> Reply? {
 }
 
 pub fn verdict(tree: Tree, response: Response) -> Text {
+  // Whatever the student chose, it opens with the grade, the true answer and the true route.
+  spec asked = response.puzzle
+  spec grade = if response.answer == asked.truth { "Right." } else { "No." }
+  spec truth = wording.answer(tree, asked.truth)
+  spec true_route = wording.route(routes.resolve(tree, asked.start, asked.path, none).steps)
+  claim result.starts_with("{grade} Linux gives {truth}\n\n{true_route}\n")
+
   claim before lesson(mistake) { response.blamed().has(mistake) }
 
   puzzle = response.puzzle

@@ -39,8 +39,55 @@ test "a reply is one of the letters on offer, in either case" {
   expect parse_reply(each("", "e", "ab", "1"), choices) is none
 }
 
+fn verdict_on(answer: Answer) -> Text {
+  verdict(samples.classroom(), Response { puzzle: classic().puzzle, answer })
+}
+
+const what_linux_does = """
+  Linux gives the file /t/srv/notes
+
+    ..     climbs to /t/home
+    live   is a link to ../srv/app, read from /t/home
+      ..   climbs to /t
+      srv  enters /t/srv
+      app  enters /t/srv/app
+    ..     climbs to /t/srv
+    notes  is the file /t/srv/notes
+
+  """
+
+test "every verdict has Linux's answer and route, whatever the student chose" {
+  expect verdict_on(:place("/t/srv/notes")) == "Right. {what_linux_does}\n"
+  expect verdict_on(:not_folder) == """
+    No. {what_linux_does}
+    None of the mistakes that this drill knows leads to your answer.
+
+
+    """
+
+  expect verdict_on(:place("/t/home/notes")) == """
+    No. {what_linux_does}
+    Your answer is exactly where this mistake leads:
+      * canceling .. against the name before it
+        Linux first goes where that name leads, and .. climbs from there.
+
+
+    """
+
+  expect verdict_on(:missing) == """
+    No. {what_linux_does}
+    Your answer is exactly where any of these mistakes leads:
+      * reading a link's target from the working folder
+        A relative target starts in the folder that holds the link.
+      * counting the link itself as a folder to climb out of
+        A target's first .. already leaves the folder that holds the link.
+
+
+    """
+}
+
 fn named_after(answer: Answer) -> List<Mistake> {
-  text = verdict(samples.classroom(), Response { puzzle: classic().puzzle, answer })
+  text = verdict_on(answer)
   Mistake.all.filter(mistake => text.contains(mistake.title))
 }
 
