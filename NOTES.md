@@ -28,6 +28,8 @@
 - A question has four choices, or more if its readings give more answers.
 - A question that can't be confirmed before it's shown is passed over silently. One that can't be
   confirmed after the reply is withdrawn and replaced. After a change, the tree is surveyed again.
+- If the tree is removed during a drill, or a link takes the place of its top or of a folder above
+  that, the drill prints its summary and exits with 2.
 - No question comes up twice in a drill, even if it was withdrawn. Questions are built around a
   sample of each sort of link, so `survey` counts one sample's, and a very long drill can run out.
 - `q` or the end of input stops a drill and prints its summary. Any other stray reply is asked again.

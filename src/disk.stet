@@ -12,7 +12,12 @@ import ./trees { Entry, Identity, Kind, Stamp, Tree }
 pub fn survey(top: Place) -> Tree {
   var tree = Tree { top }
   for place in places.lineage(top) {
-    tree.entries[place] = entry_at(place) else fail io.error(path_of(place), :missing)
+    entry = entry_at(place) else fail io.error(path_of(place), :missing)
+
+    // A link may have been put here since the top was resolved. Nothing below it would then be
+    // where its place says.
+    if entry.kind is not :folder { fail io.error(path_of(place), :not_folder) }
+    tree.entries[place] = entry
   }
 
   var waiting = survey_folder(edit tree, top)

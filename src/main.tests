@@ -146,3 +146,17 @@ test "a student still gets their results if the tree is removed" with scenarios 
     expect student.stderr() == "pathdrill: \"/t\": no such file or folder\n"
   })
 }
+
+test "a drill ends if a link takes the place of the tree or of a folder above it" with scenarios {
+  with_tree(() => {
+    moved = each("/t/srv/app", "/t/srv", "/t")
+    student = start_command("drill /t/srv/app")
+    wait_for_prompt(student, 1)
+    io.rename(system.any_path(moved), "/moved")
+    put_link(moved, "/moved")
+    student.type_text("a\n")
+    expect student.wait_for_exit(1m) == 2
+    expect student.stdout().ends_with("You got 0 of 0 right. 1 question was withdrawn.\n")
+    expect student.stderr() == "pathdrill: \"{moved}\": it isn't a folder\n"
+  })
+}
