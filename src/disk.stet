@@ -61,7 +61,13 @@ pub fn find_doubt(tree: Tree, start: Str, path: Str, answer: Answer, watched: [P
     last kernel_answer(start, path) returned given and given == answer
   }
 
-  claim if result is none { last find_change(watched: watched) returned none }
+  claim if result is none {
+    last find_change(surveyed, checked) returned none
+      and identical(surveyed, tree)
+      and checked == watched
+  }
+
+  claim before find_change(_, _) { kernel_answer called }
 
   // The kernel is asked first, so that a change made just before it answers is seen below.
   actual = kernel_answer(start, path) catch e {
@@ -89,6 +95,15 @@ fn find_change(tree: Tree, watched: [Place]) -> Doubt? {
 
 // Has the kernel resolve the whole path in one lookup, with no help from the survey.
 fn kernel_answer(start: Str, path: Str) -> Answer {
+  claim if succeeds {
+    match result {
+      :place(place) => last io.real_path returned given and given == place
+      :missing => io.real_path failed io.Error { reason: :missing, .. }
+      :not_folder => io.real_path failed io.Error { reason: :not_folder, .. }
+      :too_many_links => io.real_path failed io.Error { reason: :invalid, .. }
+    }
+  }
+
   whole: Text = if path.starts_with("/") { path } else { places.child(start, path) }
   FileInfo.forget_causes()
   place = io.real_path(path_of(whole)) catch e {
@@ -104,6 +119,10 @@ fn kernel_answer(start: Str, path: Str) -> Answer {
 }
 
 fn entry_at(place: Str) -> Entry? {
+  claim if succeeds {
+    last file_details.metadata(follow: false) returned seen and is_record_of(result, seen)
+  }
+
   found = try file_details.metadata(path_of(place), follow: false)
   kind: Kind = match found.kind {
     :folder => :folder
@@ -115,6 +134,20 @@ fn entry_at(place: Str) -> Entry? {
   changed = if kind is :folder { none } else { some(found.changed) }
   stamp = Stamp { mode: found.mode, user: found.user, group: found.group, changed }
   Entry { kind, identity: identity_of(found), stamp }
+}
+
+// An entry keeps each detail whose change has to withdraw a question.
+spec fn is_record_of(recorded: Entry?, seen: Metadata?) -> Bool {
+  found = seen else return recorded is none
+  entry = recorded else return false
+  (entry.kind is :folder) == (found.kind is :folder)
+    and (entry.kind is :link(_)) == (found.kind is :link)
+    and entry.identity.device == found.device
+    and entry.identity.inode == found.inode
+    and entry.stamp.mode == found.mode
+    and entry.stamp.user == found.user
+    and entry.stamp.group == found.group
+    and (found.kind is :folder or entry.stamp.changed == found.changed)
 }
 
 fn identity_of(found: Metadata) -> Identity {

@@ -61,6 +61,43 @@ test "a change to a watched place is noticed, even if the answer is the same" {
   expect doubt_about(tree) == :changed(place)
 }
 
+type Change = mode | owner | group | replaced | removed
+
+// A folder is the telling case, since a file's time moves with any of these.
+test "each kind of change is noticed by itself, in a file or in any folder above one" {
+  make_tree()
+  tree = survey("/t")
+  place = each("/t", "/t/srv", "/t/srv/notes")
+  path = path_of(place)
+  match each(Change.all) {
+    :mode => file_details.chmod(path, 0o751)
+    :owner => file_details.chown(path, user: 1000, group: none)
+    :group => file_details.chown(path, user: none, group: 1000)
+    :replaced => {
+      io.rename(path, "/old")
+      Fs.files["/t/srv/notes"] = []  // This makes the folders on the way too.
+    }
+    :removed => io.remove_tree(path)
+  }
+
+  expect doubt_about(tree) == :changed(place)
+}
+
+test "a file that's edited in place has changed" {
+  make_tree()
+  tree = survey("/t")
+  Fs.time += 1
+  io.append_lines("/t/srv/notes", "more\n")
+  expect doubt_about(tree) == :changed("/t/srv/notes")
+}
+
+test "a watched place that can't be examined isn't taken to be unchanged" {
+  make_tree()
+  tree = survey("/t")
+  Fs.denied = [each("/t/home/absent", "/t/home/live")]
+  expect doubt_about(tree) is some(:unreadable(_))
+}
+
 test "a change elsewhere is no reason for doubt" {
   make_tree()
   tree = survey("/t")
