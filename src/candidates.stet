@@ -10,6 +10,8 @@ const anchors_per_shape = 8
 const names_per_folder = 3
 
 pub fn find_puzzles(tree: Tree, edit rng: Rng) -> List<Puzzle> {
+  claim every puzzle in result { puzzle.is_about(tree) }
+
   folders = tree.listings.keys()
   var found = List<Puzzle>(), tried = Set<(Place, Text)>()
   for anchor in anchors(tree, edit rng) {

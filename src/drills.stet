@@ -38,6 +38,8 @@ type Drill {
   withdrawn: Size = 0,
   has_asked: Bool = false,
 }
+  // No question is left over from an earlier survey.
+  claim every puzzle in @pool { puzzle.is_about(@tree) }
 
 fn Drill.ask_all(edit self, count: Int) {
   claim before screens.verdict(_, response) {
@@ -74,6 +76,8 @@ fn Drill.ask_all(edit self, count: Int) {
 
 // Passes over any question that's already doubtful, so that the student doesn't spend time on it.
 fn Drill.next_question(edit self) -> Question? {
+  claim if succeeds and result is some(question) { question.puzzle.is_about(@tree) }
+
   loop {
     puzzle = @pool.swap_remove(try planning.pick(@pool, @history))
     @used.add((puzzle.start, puzzle.path))

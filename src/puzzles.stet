@@ -15,20 +15,25 @@ pub type Puzzle {
   claim not @misreadings.is_empty()
   claim every misreading in @misreadings { misreading.answer != @truth }
 
+// Whether a puzzle has this tree's answers: the true one, and that of just those mistakes which
+// lead somewhere else.
+pub spec fn Puzzle.is_about(self, tree: Tree) -> Bool {
+  resolve(tree, @start, @path, none).answer == @truth
+    and (every wrong in @misreadings {
+      resolve(tree, @start, @path, wrong.mistake).answer == wrong.answer
+    })
+    and every mistake in Mistake.all {
+      resolve(tree, @start, @path, mistake).answer == @truth
+        or any wrong in @misreadings { wrong.mistake == mistake }
+    }
+}
+
 // Reads a path in every way. Returns none if they all agree, or if a student's answer couldn't be
 // traced to its mistake: when a reading leaves the survey, or two reach one file by different
 // names.
 pub fn Puzzle.of(tree: Tree, start: Str, path: Str) -> Puzzle? {
   claim if result is some(puzzle) {
-    puzzle.start == start
-      and puzzle.path == path
-      and resolve(tree, start, path).answer == puzzle.truth
-  }
-
-  claim if result is some(puzzle) {
-    every wrong in puzzle.misreadings {
-      resolve(tree, start, path, wrong.mistake).answer == wrong.answer
-    }
+    puzzle.start == start and puzzle.path == path and puzzle.is_about(tree)
   }
 
   truth = try resolve(tree, start, path).answer

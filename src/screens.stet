@@ -60,6 +60,8 @@ pub fn parse_reply(line: [u8], choices: [Choice]) -> Reply? {
 }
 
 pub fn verdict(tree: Tree, response: Response) -> Text {
+  proved require response.puzzle.is_about(tree)
+
   // Whatever the student chose, it opens with the grade, the true answer and the true route.
   spec asked = response.puzzle
   spec grade = if response.answer == asked.truth { "Right." } else { "No." }
@@ -68,6 +70,9 @@ pub fn verdict(tree: Tree, response: Response) -> Text {
   claim result.starts_with("{grade} Linux gives {truth}\n\n{true_route}\n")
 
   claim before lesson(mistake) { response.blamed().has(mistake) }
+  claim before lesson(mistake) {
+    routes.resolve(tree, asked.start, asked.path, mistake).answer == response.answer
+  }
 
   puzzle = response.puzzle
   route = wording.route(routes.resolve(tree, puzzle.start, puzzle.path).steps)
