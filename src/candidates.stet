@@ -11,13 +11,23 @@ const names_per_folder = 3
 
 pub fn find_puzzles(tree: Tree, edit rng: Rng) -> List<Puzzle> {
   claim every puzzle in result { puzzle.is_about(tree) }
+  claim puzzles.are_distinct(result)
 
   folders = tree.listings.keys()
   var found = List<Puzzle>(), tried = Set<(Place, Text)>()
   for anchor in anchors(tree, edit rng) {
+    invariant puzzles.are_distinct(found)
+    invariant every puzzle in found { tried.has((puzzle.start, puzzle.path)) }
+
     tails = endings(tree, anchor, edit rng)
     for start in starts(tree, anchor, folders, edit rng) {
+      invariant puzzles.are_distinct(found)
+      invariant every puzzle in found { tried.has((puzzle.start, puzzle.path)) }
+
       for tail in tails {
+        invariant puzzles.are_distinct(found)
+        invariant every puzzle in found { tried.has((puzzle.start, puzzle.path)) }
+
         path = places.path_between(start, anchor) + tail
         if tried.has((start, path)) { continue }
         tried.add((start, path))
@@ -26,7 +36,9 @@ pub fn find_puzzles(tree: Tree, edit rng: Rng) -> List<Puzzle> {
     }
   }
 
+  spec in_order = found
   rng.shuffle(edit found)
+  proof permutation_distinct(found, in_order, puzzle => (puzzle.start, puzzle.path))
   found
 }
 

@@ -16,6 +16,13 @@ pub data NoQuestions {}
 
 // Goes on until `count` answers are graded, the student stops, or there's nothing left to ask.
 pub fn run(take tree: Tree, count: Int, take rng: Rng) {
+  // No question comes up twice, however often the tree is surveyed.
+  claim before screens.question(_, next, _, _) {
+    every screens.question(_, earlier, _, _) returned _ {
+      earlier.puzzle.start != next.puzzle.start or earlier.puzzle.path != next.puzzle.path
+    }
+  }
+
   pool = candidates.find_puzzles(tree, edit rng)
   var drill = Drill { tree, pool, rng }
 
@@ -40,6 +47,8 @@ type Drill {
 }
   // No question is left over from an earlier survey.
   claim every puzzle in @pool { puzzle.is_about(@tree) }
+  claim every puzzle in @pool { not @used.has((puzzle.start, puzzle.path)) }
+  claim puzzles.are_distinct(@pool)
 
 fn Drill.ask_all(edit self, count: Int) {
   claim before screens.verdict(_, response) {
@@ -48,6 +57,10 @@ fn Drill.ask_all(edit self, count: Int) {
 
   var input = io.stdin()
   while @history.size < count {
+    invariant every screens.question(_, earlier, _, _) returned _ {
+      @used.has((earlier.puzzle.start, earlier.puzzle.path))
+    }
+
     question = @next_question() else {
       if @has_asked {
         io.write_stdout("There are no more questions to ask about this tree.\n")
@@ -77,6 +90,11 @@ fn Drill.ask_all(edit self, count: Int) {
 // Passes over any question that's already doubtful, so that the student doesn't spend time on it.
 fn Drill.next_question(edit self) -> Question? {
   claim if succeeds and result is some(question) { question.puzzle.is_about(@tree) }
+  claim every asked in old @used { @used.has(asked) }
+  claim if succeeds and result is some(question) {
+    not (old @used).has((question.puzzle.start, question.puzzle.path))
+      and @used.has((question.puzzle.start, question.puzzle.path))
+  }
 
   loop {
     puzzle = @pool.swap_remove(try planning.pick(@pool, @history))

@@ -134,6 +134,48 @@ test "a change withdraws every student's open question, and the drills go on" wi
   })
 }
 
+// Each question's working folder and path, in the order that they were asked.
+fn questions_in(transcript: Str) -> List<Text> {
+  transcript.split_text("Your working folder is ").list()[1..].map(rest => rest.cut_text("\n\n").0)
+}
+
+test "no question comes back after a new survey, whether it was graded or withdrawn"
+    with scenarios {
+  with_tree(() => {
+    // This folder has so few questions that a forgotten one would soon come up again.
+    student = start_command("drill /t/srv/app -n 100 --seed {each(0..3)}")
+    wait_for_prompt(student, 1)
+    student.type_text("a\n")
+    wait_for_prompt(student, 2)
+    io.save("/t/srv/app/run", "new")
+    io.save("/t/srv/app/added", "")
+    student.type_text("a\n".repeat(100))
+    expect student.wait_for_exit(1m) == 0
+
+    // Each of the two files is asked about with /, /.., /../run and /../added after it.
+    asked = questions_in(student.stdout())
+    expect asked.size == 8 and Set.of(asked).size == 8
+    expect student.stdout().contains(" of 7 right. 1 question was withdrawn.\n")
+  })
+}
+
+test "a question whose files have already changed is passed over silently" with scenarios {
+  with_tree(() => {
+    for name in ["one", "two"] { io.save("/t/srv/app/{name}", "") }
+    student = start_command("drill /t/srv/app -n 100")
+    wait_for_prompt(student, 1)
+    for name in ["one", "two", "run"] {
+      if not student.stdout().contains("    {name}\n") { io.remove("/t/srv/app/{name}") }
+    }
+
+    io.save("/t/srv/app/added", "")
+    student.type_text("a\n".repeat(100))
+    expect student.wait_for_exit(1m) == 0
+    expect student.stdout().contains(" of {questions_in(student.stdout()).size} right.\n")
+    expect student.stdout().contains("open  added/\n")  // Only a new survey could find this.
+  })
+}
+
 test "a student still gets their results if the tree is removed" with scenarios {
   with_tree(() => {
     student = start_command("drill /t")

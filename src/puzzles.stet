@@ -28,6 +28,11 @@ pub spec fn Puzzle.is_about(self, tree: Tree) -> Bool {
     }
 }
 
+// No two ask about the same path from the same working folder.
+pub spec fn are_distinct(pool: [Puzzle]) -> Bool {
+  pool.all_distinct(puzzle => (puzzle.start, puzzle.path))
+}
+
 // Reads a path in every way. Returns none if they all agree, or if a student's answer couldn't be
 // traced to its mistake: when a reading leaves the survey, or two reach one file by different
 // names.
