@@ -23,6 +23,18 @@ pub fn run(take tree: Tree, count: Int, take rng: Rng) {
     }
   }
 
+  // The reply is taken for the question that's on the screen.
+  claim before take_answer(_, question, _) {
+    last screens.question(_, shown, _, _) returned _ and shown == question
+  }
+
+  // The score and the diagnosis rest on confirmed answers alone, and each counts once at most.
+  claim before screens.summary(history, _) {
+    history.size <= screens.verdict.calls.size and every response in history {
+      any take_answer returned outcome { outcome == :confirmed(response) }
+    }
+  }
+
   pool = candidates.find_puzzles(tree, edit rng)
   var drill = Drill { tree, pool, rng }
 

@@ -50,6 +50,14 @@ pub type Reply = choose(Choice) | stop
 
 // Returns none if the line is neither a choice's letter nor a request to stop.
 pub fn parse_reply(line: [u8], choices: [Choice]) -> Reply? {
+  claim if result is some(:choose(chosen)) {
+    any index, choice in choices {
+      choice == chosen
+        and line.utf8() is some(typed)
+        and typed.trim().lower_ascii() == letter(index)
+    }
+  }
+
   word = (try line.utf8()).trim().lower_ascii()
   if word is "q" | "quit" { return :stop }
   for index, choice in choices {
