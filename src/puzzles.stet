@@ -19,6 +19,7 @@ pub type Puzzle {
 // lead somewhere else.
 pub spec fn Puzzle.is_about(self, tree: Tree) -> Bool {
   resolve(tree, @start, @path, none).answer == @truth
+    and @has_no_alias(tree)
     and (every wrong in @misreadings {
       resolve(tree, @start, @path, wrong.mistake).answer == wrong.answer
     })
@@ -26,6 +27,15 @@ pub spec fn Puzzle.is_about(self, tree: Tree) -> Bool {
       resolve(tree, @start, @path, mistake).answer == @truth
         or any wrong in @misreadings { wrong.mistake == mistake }
     }
+}
+
+// Whether the puzzle's different answers are different files too, and not hard links to one.
+pub spec fn Puzzle.has_no_alias(self, tree: Tree) -> Bool {
+  every wrong in @misreadings {
+    not @truth.is_same(wrong.answer, tree) and every other in @misreadings {
+      other.answer == wrong.answer or not other.answer.is_same(wrong.answer, tree)
+    }
+  }
 }
 
 // No two ask about the same path from the same working folder.
@@ -43,7 +53,17 @@ pub fn Puzzle.of(tree: Tree, start: Str, path: Str) -> Puzzle? {
 
   truth = try resolve(tree, start, path).answer
   var misreadings = List<Misreading>(), seen: List<Answer> = [truth]
-  for mistake in Mistake.all {
+  for index, mistake in Mistake.all {
+    invariant every done in Mistake.all[..index] {
+      resolve(tree, start, path, done).answer == truth
+        or any wrong in misreadings { wrong.mistake == done }
+    }
+
+    invariant seen.has(truth) and every wrong in misreadings { seen.has(wrong.answer) }
+    invariant every one in seen {
+      every other in seen { one == other or not one.is_same(other, tree) }
+    }
+
     answer = try resolve(tree, start, path, mistake).answer
     if seen.any(other => other != answer and other.is_same(answer, tree)) { return none }
     seen.push_unique(answer)

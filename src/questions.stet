@@ -20,13 +20,30 @@ pub type Question {
 }
 
 pub fn Question.new(tree: Tree, puzzle: Puzzle, edit rng: Rng) -> Question {
+  proved require puzzle.has_no_alias(tree)
   claim result.puzzle == puzzle
   claim are_distinct(tree, result.choices)
   claim result.choices.any(choice => choice.answer == puzzle.truth)
+  claim are_labeled(tree, result.choices)
+
+  // Wherever a mistake leads, a choice has the words for that.
+  claim every wrong in puzzle.misreadings { has_words_for(tree, result.choices, wrong.answer) }
 
   watched = visited_by_any_reading(tree, puzzle)
   var choices: List<Choice> = [choice_of(tree, puzzle.truth)]
-  for wrong in puzzle.misreadings { offer(edit choices, tree, wrong.answer, edit rng) }
+  for index, wrong in puzzle.misreadings {
+    invariant every done in puzzle.misreadings[..index] {
+      has_words_for(tree, choices, done.answer)
+    }
+
+    invariant every choice in choices {
+      choice.answer == puzzle.truth
+        or any other in puzzle.misreadings { other.answer == choice.answer }
+    }
+
+    offer(edit choices, tree, wrong.answer, edit rng)
+  }
+
   for filler in fillers(tree, watched, edit rng) {
     if choices.size < usual_choices { offer(edit choices, tree, filler, edit rng) }
   }
@@ -53,6 +70,14 @@ spec fn differ(tree: Tree, one: Choice, other: Choice) -> Bool {
       and x.identity == y.identity)
 }
 
+spec fn are_labeled(tree: Tree, choices: [Choice]) -> Bool {
+  every choice in choices { choice.label == wording.answer(tree, choice.answer) }
+}
+
+spec fn has_words_for(tree: Tree, choices: [Choice], answer: Answer) -> Bool {
+  any choice in choices { choice.label == wording.answer(tree, answer) }
+}
+
 fn choice_of(tree: Tree, answer: Answer) -> Choice {
   Choice { answer, label: wording.answer(tree, answer) }
 }
@@ -61,6 +86,10 @@ fn choice_of(tree: Tree, answer: Answer) -> Choice {
 fn offer(edit choices: List<Choice>, tree: Tree, answer: Answer, edit rng: Rng) {
   claim if are_distinct(tree, old choices) { are_distinct(tree, choices) }
   claim every kept in old choices { choices.has(kept) }
+  claim if are_labeled(tree, old choices) { are_labeled(tree, choices) }
+  claim every choice in choices { choice.answer == answer or (old choices).has(choice) }
+  claim has_words_for(tree, choices, answer)
+    or any other in old choices { other.answer.is_same(answer, tree) }
 
   choice = choice_of(tree, answer)
   if choices.any(other => other.label == choice.label or other.answer.is_same(answer, tree)) {
