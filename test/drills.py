@@ -3,7 +3,7 @@
 import os
 import re
 
-from sessions import opened, play
+from sessions import expert, opened, play
 
 
 def make_tree(name, files, links):
@@ -30,10 +30,6 @@ def classroom(name):
             "home/ana/work/todo": "../notes",
         },
     )
-
-
-def expert(question):
-    return question.letters[opened(question.whole)]
 
 
 def canceler(question):

@@ -26,6 +26,15 @@ def fill(rng, top, folder, depth):
     return folders
 
 
+def make_tree(rng, name):
+    """Makes a random tree that's sure to have a question in it, and returns its top."""
+    top = os.path.realpath(name)
+    os.mkdir(top)
+    open(f"{top}/file", "w").close()
+    fill(rng, top, f"{top}/a", 0)
+    return top
+
+
 def reach(path, flags=0):
     """Returns the place where the kernel arrives, in one lookup."""
     handle = os.open(path, os.O_PATH | flags)

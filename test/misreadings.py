@@ -63,3 +63,14 @@ def read(start, path, mistake):
             del names[0]
         waiting = names + waiting
     return kernel.describe(at), visited
+
+
+def files_of(start, path):
+    """Returns each place that any reading looks up, whether or not it exists, and those above."""
+    places = set()
+    for mistake in [None] + MISTAKES:
+        for place in read(start, path, mistake)[1]:
+            while place not in places:
+                places.add(place)
+                place = os.path.dirname(place)
+    return places

@@ -16,7 +16,7 @@ def check_explanation(top, start, path):
         return None
     answer, route = kernel.answer(start, path), kernel.route(top, start, path)
     expected = f"From {shlex.quote(start)}:\n{route}That leads to {answer}\n"
-    assert run.stdout.startswith(expected), f"expected:\n{expected}but got:\n{run.stdout}{run.stderr}"
+    assert run.stdout.startswith(expected), (expected, run)
     return answer
 
 
@@ -27,7 +27,8 @@ def test_random_trees():
         top = os.path.realpath(f"tree{seed}")
         folders = kernel.fill(rng, top, top, 0)
         for _ in range(40):
-            if answer := check_explanation(top, rng.choice(folders), kernel.random_path(rng, top, 4)):
+            start, path = rng.choice(folders), kernel.random_path(rng, top, 4)
+            if answer := check_explanation(top, start, path):
                 kinds_seen.add(answer.split("/")[0])
                 compared += 1
     assert len(kinds_seen) == 5 and compared > 1200, (kinds_seen, compared)

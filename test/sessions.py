@@ -49,3 +49,7 @@ def play(top, count, student, seed=1):
                 screen = b""
     assert run.returncode == 0, transcript
     return transcript.decode()
+
+
+def expert(question):
+    return question.letters[opened(question.whole)]

@@ -7,19 +7,8 @@ from collections import Counter
 from shlex import quote
 
 import kernel
-from misreadings import MISTAKES, read
+from misreadings import MISTAKES, files_of, read
 from sessions import play
-
-
-def files_of(question):
-    """Returns each place that any reading looks up, whether or not it exists, and those above."""
-    places = set()
-    for mistake in [None] + MISTAKES:
-        for place in read(question.start, question.path, mistake)[1]:
-            while place not in places:
-                places.add(place)
-                place = os.path.dirname(place)
-    return places
 
 
 def listing(top, places):
@@ -45,7 +34,7 @@ class Student:
         start, path, screen = question.start, question.path, question.screen
         assert (start, path) not in self.asked, screen
         self.asked.add((start, path))
-        assert f"\n\n{listing(self.top, files_of(question))}\nYour working" in screen, screen
+        assert f"\n\n{listing(self.top, files_of(start, path))}\nYour working" in screen, screen
 
         truth = kernel.answer(start, path)
         readings = {mistake: read(start, path, mistake)[0] for mistake in MISTAKES}
@@ -77,10 +66,7 @@ def check_summary(student, summary):
 seen = Counter()
 for seed in range(100):
     rng = random.Random(seed)
-    top = os.path.realpath(f"tree{seed}")
-    os.mkdir(top)
-    open(f"{top}/file", "w").close()
-    kernel.fill(rng, top, f"{top}/a", 0)
+    top = kernel.make_tree(rng, f"tree{seed}")
     student = Student(rng, top)
     transcript, summary = play(top, 30, student, seed).split("You got ")
     replies = transcript.split("or q to stop): ")[1:]
