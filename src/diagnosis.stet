@@ -26,6 +26,21 @@ pub fn findings(history: [Response]) -> List<Finding> {
     history.any(response => response.blamed().has(finding.mistake))
   }
 
+  // A mistake that alone predicted an answer is never left out.
+  claim every mistake in Mistake.all {
+    if history.any(response => response.blamed() == [mistake]) {
+      result.any(finding => finding.mistake == mistake)
+    }
+  }
+
+  // Nobody is told that a mistake is likely for one slip, or only for answers that others predict.
+  claim every finding in result {
+    if finding.standing == :likely {
+      history.count(response => response.blamed().has(finding.mistake)) >= 2
+        and history.any(response => response.blamed() == [finding.mistake])
+    }
+  }
+
   singled_out =
     Mistake.all.filter(mistake => history.any(response => response.blamed() == [mistake]))
   var found = List<Finding>()

@@ -55,6 +55,10 @@ fn describe(tree: Tree) {
 }
 
 fn explain(tree: Tree, from: Str, path: Str) {
+  claim before reports.explanation(_, start, shown, _, truth) {
+    last disk.find_doubt(start: start, path: shown, answer: truth) returned none
+  }
+
   start = match routes.resolve(tree, tree.top, from).answer {
     some(:place(place)) if tree.is_folder(place) => place
     else => fail Refusal { message: "--from has to name a folder in the tree" }
