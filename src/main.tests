@@ -1,4 +1,5 @@
 // These tests run the real main on a simulated machine.
+import file_details
 import server/scenarios { CommandResult, HostProcess, becomes_true, run_command, start_command }
 import ./samples { put_link }
 
@@ -21,6 +22,15 @@ test "survey counts what's in the tree, and says what it lacks" with scenarios {
         a link to another link
 
       """)
+  })
+}
+
+test "survey names a part that it couldn't read, with its odd name quoted" with scenarios {
+  with_tree(() => {
+    io.make_folders("/t/\u{1b}[2J")
+    file_details.chmod("/t/\u{1b}[2J", 0o000)
+    expect run_command("survey /t").stdout.lines()[1]
+      == `Couldn't read $'/t/\x1b[2J': access is denied.`
   })
 }
 

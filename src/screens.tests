@@ -30,11 +30,26 @@ test "a question shows the part of the tree that any reading needs" {
     """)
 }
 
+test "a link's target is quoted like any other name" {
+  var rng = random.new(0)
+  tree = samples.tree_of(["\t", "far -> /t/\t", "near -> ./\t"])
+  (path, target) = each(("far", `$'/t/\t'`), ("near", `$'./\t'`))
+  puzzle = Puzzle.of(tree, "/t", path) else panic("no puzzle")
+  expect question(tree, Question.new(tree, puzzle, edit rng), 1, 1).contains(" -> {target}\n")
+  expect verdict(tree, Response { puzzle, answer: :missing }).contains("is a link to {target}")
+}
+
+test "the prompt ends at the last choice's letter" {
+  choices = classic().choices
+  expect prompt(choices) == "Your answer (a-d, or q to stop): "
+  expect prompt(choices + choices[..2]) == "Your answer (a-f, or q to stop): "
+}
+
 test "a reply is one of the letters on offer, in either case" {
   choices = classic().choices
   expect parse_reply("a", choices) == :choose(choices[0])
   expect parse_reply(" D ", choices) == :choose(choices[3])
-  expect parse_reply("q", choices) == :stop
+  expect parse_reply(each("q", "Quit"), choices) == :stop
   expect parse_reply([0xff], choices) is none
   expect parse_reply(each("", "e", "ab", "1"), choices) is none
 }
@@ -112,4 +127,9 @@ test "the summary has the score and the evidence" {
         Linux first goes where that name leads, and .. climbs from there.
 
     """
+}
+
+test "each mistake has its own title and correction" {
+  expect Set.of(Mistake.all.map(mistake => "{mistake.title}")).size == Mistake.all.size
+  expect Set.of(Mistake.all.map(mistake => "{mistake.correction()}")).size == Mistake.all.size
 }

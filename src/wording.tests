@@ -15,6 +15,8 @@ test last_action {
 
 expect last_action("live/../../home/".repeat(41)) == "fails, since Linux follows at most 40 links"
 
+expect doubt(:changed("/t/a\nb")) == `$'/t/a\nb' has changed`
+
 // A choice is dropped if another has its words, so a clash here would lose a mistake's answer.
 test "different answers have different words, however odd the names" {
   pieces: List<Text> = [

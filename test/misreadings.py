@@ -35,7 +35,7 @@ def split(path, mistake):
 
 def read(start, path, mistake):
     """Returns the answer under a mistake, or under None, and the places that it depends on."""
-    at, waiting, visited = start, split(path, mistake), {start}
+    at, waiting, visited = "/" if path.startswith("/") else start, split(path, mistake), {start}
     followed, is_in_chain = 0, False
     while waiting:
         name = waiting.pop(0)

@@ -6,6 +6,13 @@ import shlex
 import subprocess
 
 import kernel
+from misreadings import MISTAKES, read
+
+
+def stays_in_sight(top, answer, visited):
+    """Whether a reading keeps to the tree and the folders above it, and doesn't end above it."""
+    is_surveyed = all(os.path.commonpath([top, place]) in [top, place] for place in visited)
+    return is_surveyed and (answer.startswith("an error") or top in answer)
 
 
 def check_explanation(top, start, path):
@@ -13,10 +20,15 @@ def check_explanation(top, start, path):
     command = [os.environ["PROGRAM"], "explain", top, path, "--from", start]
     run = subprocess.run(command, capture_output=True, text=True, timeout=60)
     if run.returncode == 1 and "leaves the part that was surveyed" in run.stderr:
+        assert not stays_in_sight(top, *read(start, path, None)), run
         return None
     answer, route = kernel.answer(start, path), kernel.route(top, start, path)
     expected = f"From {shlex.quote(start)}:\n{route}That leads to {answer}\n"
-    assert run.stdout.startswith(expected), (expected, run)
+    for mistake in MISTAKES:
+        misread, visited = read(start, path, mistake)
+        if misread != answer and stays_in_sight(top, misread, visited):
+            expected += f"By {mistake}:\n  {misread}\n"
+    assert run.stdout == expected, (expected, run)
     return answer
 
 
