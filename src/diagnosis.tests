@@ -5,7 +5,8 @@ fn puzzle_at(start: Str, path: Str) -> Puzzle {
 }
 
 // Each letter is an answer. r is right, c is canceling's alone, w is the working folder's alone, s
-// is shared by the two mistakes about relative targets, and x is no mistake's.
+// is shared by the two mistakes about relative targets, x is no mistake's, and u is a right answer
+// to an unrelated question.
 fn history_of(letters: Str) -> List<Response> {
   puzzle = puzzle_at("/t/home/app", "../live/../notes")
   letters.bytes.map(letter => match letter {
@@ -16,6 +17,7 @@ fn history_of(letters: Str) -> List<Response> {
       puzzle: puzzle_at("/t/home", "../srv/latest"),
       answer: :place("/t/home/app/run"),
     }
+    'u' => Response { puzzle: puzzle_at("/t/home", "notes/"), answer: :not_folder }
     else => Response { puzzle, answer: :not_folder }
   })
 }
@@ -37,6 +39,7 @@ test diagnosed {
   "ccrr"  => "overcome cancels_parent"
   "ccrx"  => "possible cancels_parent"
   "ccrrc" => "likely cancels_parent"
+  "ccuu"  => "likely cancels_parent"
   "sss"   => "possible target_from_working_folder, possible target_from_inside_link"
   "sw"    => "likely target_from_working_folder"
 }

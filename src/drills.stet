@@ -101,6 +101,7 @@ fn Drill.ask_all(edit self, count: Int) {
 
 // Passes over any question that's already doubtful, so that the student doesn't spend time on it.
 fn Drill.next_question(edit self) -> Question? {
+  claim before planning.pick(_, history) { history == old @history }
   claim if succeeds and result is some(question) { question.puzzle.is_about(@tree) }
   claim every asked in old @used { @used.has(asked) }
   claim if succeeds and result is some(question) {

@@ -1,6 +1,8 @@
 // These tests run the real main on a simulated machine.
 import file_details
-import server/scenarios { CommandResult, HostProcess, becomes_true, run_command, start_command }
+import server/scenarios {
+  CommandResult, HostProcess, becomes_true, main_host, run_command, start_command,
+}
 import ./samples { put_link }
 
 fn with_tree(scene: fn()) {
@@ -136,11 +138,31 @@ test "a change withdraws every student's open question, and the drills go on" wi
       wait_for_prompt(student, 2)
       expect student.stdout().contains("This question is withdrawn, since /t/")
       expect not student.stdout().contains("Linux gives")
+      expect student.stdout().count("Question 1 of 1\n") == 2
 
       student.type_text("a\n")
       expect student.wait_for_exit(1m) == 0
       expect student.stdout().contains(" of 1 right. 1 question was withdrawn.\n")
     }
+  })
+}
+
+test "an answer that can't be confirmed is withdrawn, and isn't scored" with scenarios {
+  with_tree(() => {
+    student = start_command("drill /t/srv/app -n 1")
+    wait_for_prompt(student, 1)
+    main_host().edit_disk(disk => disk.denied = ["/t/srv/app/run"])
+    student.type_text("a\n")
+    expect student.wait_for_exit(1m) == 0
+
+    // Every other question needs that file too.
+    expect student.stdout().ends_with("""
+      This question is withdrawn, since the answer couldn't be confirmed (access is denied).
+
+      There are no more questions to ask about this tree.
+      You got 0 of 0 right. 1 question was withdrawn.
+
+      """)
   })
 }
 

@@ -65,6 +65,15 @@ test "after an answer that two mistakes predict, the next question tells them ap
     != next.answer_under(:target_from_inside_link)
 }
 
+test "a likely mistake gets two questions running, and then the drill turns to something else" {
+  mistake = Mistake.cancels_parent
+  history = drill([mistake], each(0..3), 16)
+  first = history.find_where(past => not past.is_right()) else panic("no slip")
+  turns =
+    history[first..].map(past => if past.puzzle.reveals(mistake) { "x" } else { "-" }).join("")
+  expect turns.starts_with("xx-xx-xx-")
+}
+
 test "most of a drill's paths lead somewhere" {
   expect drill([], each(0..3), 12).count(past => past.puzzle.truth is :place(_)) > 6
 }

@@ -15,3 +15,12 @@ test "only a folder has names in it" {
   expect tree.names_in("/t/home/live").is_empty()
   expect tree.is_folder("/t/srv") and not tree.is_folder("/t/home/live")
 }
+
+test "two names are one file only if they have the same inode on the same device" {
+  var tree = samples.tree_of(["file", "twin = file", "other"])
+  inode = tree.entry("/t/file").identity.inode
+  tree.entries["/t/mounted"] = Entry { kind: :file, identity: Identity { device: 2, inode } }
+
+  expect tree.is_one_file("/t/file", "/t/twin")
+  expect not tree.is_one_file("/t/file", each("/t/other", "/t/mounted", "/t/absent"))
+}
