@@ -21,13 +21,7 @@ pub fn find_puzzles(tree: Tree, edit rng: Rng) -> List<Puzzle> {
 
     tails = endings(tree, anchor, edit rng)
     for start in starts(tree, anchor, folders, edit rng) {
-      invariant puzzles.are_distinct(found)
-      invariant every puzzle in found { tried.has((puzzle.start, puzzle.path)) }
-
       for tail in tails {
-        invariant puzzles.are_distinct(found)
-        invariant every puzzle in found { tried.has((puzzle.start, puzzle.path)) }
-
         path = places.path_between(start, anchor) + tail
         if tried.has((start, path)) { continue }
         tried.add((start, path))

@@ -28,7 +28,7 @@ pub fn run(take tree: Tree, count: Int, take rng: Rng) {
     last screens.question(_, shown, _, _) returned _ and shown == question
   }
 
-  // The score and the diagnosis rest on confirmed answers alone, and each counts once at most.
+  // The score and the diagnosis rest on confirmed answers alone, and on no more than were graded.
   claim before screens.summary(history, _) {
     history.size <= screens.verdict.calls.size and every response in history {
       any take_answer returned outcome { outcome == :confirmed(response) }

@@ -60,6 +60,8 @@ pub fn Puzzle.of(tree: Tree, start: Str, path: Str) -> Puzzle? {
     }
 
     invariant seen.has(truth) and every wrong in misreadings { seen.has(wrong.answer) }
+
+    // The early return below keeps hard links to one file out of `seen`.
     invariant every one in seen {
       every other in seen { one == other or not one.is_same(other, tree) }
     }
