@@ -6,6 +6,7 @@
 - **What are a question's "files", and when have they "changed"?** Taken widely: every name that
   the question shows or that any reading of its path looks up, even one that wasn't there. Editing
   such a file counts, though it can't alter the answer. A new, unrelated name beside it doesn't.
+  Replacing a folder on the way counts, and so does changing its mode, owner or group.
 - **What if two mistakes predict the same answer?** Both are named as possible, and the next
   question tells them apart if the tree allows it.
 - **Should a student's results be kept?** The spec doesn't say so, and nothing is saved.
@@ -18,6 +19,7 @@
 5. Exactly one choice is right, and at least one wrong choice is where a known mistake leads.
 6. The route that I'm shown is the one that Linux takes.
 7. The drill never changes the practice tree.
+8. No question comes up twice in a drill, even if it was withdrawn.
 
 ## Other rules
 - A question asks what opening a path gives, which is the kernel's reading. A shell's `cd` cancels
@@ -25,13 +27,14 @@
 - An error is one answer, whichever name caused it, since that's all that the kernel reports.
 - A path isn't asked about if any reading of it leaves the tree or needs a part that couldn't be
   read, or if two readings reach one file by different hard links. `survey` lists the unread parts.
+  Passing through the folders directly above the top, and back in, doesn't count as leaving.
 - A question has four choices, or more if its readings give more answers.
 - A question that can't be confirmed before it's shown is passed over silently. One that can't be
   confirmed after the reply is withdrawn and replaced. After a change, the tree is surveyed again.
 - If the tree is removed during a drill, or a link takes the place of its top or of a folder above
   that, the drill prints its summary and exits with 2.
-- No question comes up twice in a drill, even if it was withdrawn. Questions are built around a
-  sample of each sort of link, so `survey` counts one sample's, and a very long drill can run out.
+- Questions are built around a sample of each sort of link, so `survey` counts one sample's, and a
+  very long drill can run out.
 - `q` or the end of input stops a drill and prints its summary. Any other stray reply is asked again.
 - A mistake is "likely" once it has predicted at least two answers, one of them alone, and more than
   half of those that could show it. It's "since corrected" if the last two of those were right, and

@@ -38,23 +38,50 @@ and 2 for a wrong command line or a tree that can't be read.
 | lets `..` or a final slash follow a file | `file/` and `file/..` to work |
 
 ## What's proved, and what's only tested
-Proved:
+Proved, with where each proof stops:
 - A verdict is given only after a check that began after the student's reply, in which the file
-  system gave the expected answer and every name that the question watches was as surveyed.
-  Choosing the names to watch, and reading the system's replies, are only tested.
-- A verdict or the summary gives a mistake's lesson only if the path, read under that mistake,
-  leads to exactly an answer that the student chose. A right answer is blamed on nothing.
+  system gave the expected answer and every name that the question watches was as surveyed. That
+  covers whether it exists, its kind, inode, device, mode, owner and group, and, unless it's a
+  folder, its time of last change. `explain` shows an answer only after such a check too. Choosing
+  the names to watch, spelling the paths for the system calls, reading a link's target and
+  recognizing "too many links" are only tested.
+- The summary is given only confirmed answers, and no more than were graded, so a withdrawn question
+  can't count. That every graded answer is counted, and the sums, are only tested.
+- The reply is taken for the latest question, and a letter picks the choice at its position.
+- A verdict opens with the right grade, the confirmed answer, and the route that the resolver takes
+  with no mistake, whatever the student chose. That the resolver agrees with Linux about each step
+  is only tested.
+- Every question's answers come from the latest survey. A verdict or the summary gives a mistake's
+  lesson only if the path, read under that mistake, leads to exactly an answer that the student
+  chose. A right answer is blamed on nothing. That the resolver reads each mistake as the table says
+  is only tested.
+- A mistake is "likely" only if it predicted at least two answers, one of them alone. One that alone
+  predicted an answer is always among the findings. The rest of the weighing is only tested.
 - No two of a question's choices have the same words, are the same answer or name the same inode,
   and the right answer is among them.
-- Some mistake gets each question wrong.
-- The program changes no file. The compiler checks this one.
+- Some mistake gets each question wrong, and wherever a mistake leads, a choice has the words for
+  that. That different answers never have the same words is only tested.
+- No drill asks about the same path from the same working folder twice, even after a new survey.
+- The program changes no file, though Linux may update access times. The compiler checks this one.
 
-Only tested:
-- That routes are the ones Linux takes. They're compared with the kernel's in random trees.
-- That each mistake reads a path as the table says, and that its answer is among the choices.
-- The choice of questions and the weighing of answers. On a tree with every sort of link, simulated
-  students with one mistake are diagnosed in 10 questions, and those with two in 24.
-- What's printed, and the matching of a typed letter to its choice.
+The proofs stop at the values and text that are handed to the code that prints. They don't say that
+any question is found, or that the program never panics. No rule rests on an assertion at run time.
+
+Only tested, by the scripts in test/, in random trees on the real disk:
+- routes.py compares all that `explain` prints with the kernel's own steps, and with a separate
+  model of the mistakes.
+- verdicts.py does the same for the listings, choices, verdicts and summaries of whole drills.
+- changes.py edits, removes, replaces and adds names, and changes modes, owners and groups, while a
+  question is open. A question has to be withdrawn if the name is one of its own, and otherwise
+  graded. It changes owners and groups only when it's run as root.
+
+Also only tested:
+- The choice of questions. On a tree with every sort of link, simulated students with one mistake
+  are diagnosed in 10 questions, and those with two in 24.
+- The survey and its report, and the quoting of odd names. Unreadable folders are tried only on a
+  fake disk.
 
 The check is a series of system calls and takes no lock, so it can miss a change that's made in the
-instant between it and the verdict.
+instant between it and the verdict. It compares what it sees with the survey, so it also misses a
+change that leaves those details as they were, such as a name that's added and removed again, or a
+folder that's made again with the same inode number. Those can't alter the answer.
