@@ -72,7 +72,7 @@ test misread {
 }
 
 test "a student who counts the link as a folder lands one level too deep" {
-  tree = samples.tree_of(["data", "app/data", "app/link -> ../data"])
+  tree = samples.tree_of(["data", "app/data", "app/link -> {each("../data", "./../data")}"])
   expect resolve(tree, "/t", "app/link", :target_from_inside_link).answer == :place("/t/app/data")
 }
 
