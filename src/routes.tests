@@ -1,3 +1,5 @@
+import random { Rng }
+import ./candidates
 import ./mistakes { Mistake }
 import ./samples
 
@@ -78,4 +80,29 @@ test "a student who counts the link as a folder lands one level too deep" {
 
 test "no mistake changes a path through plain folders" {
   expect misread(each(Mistake.all), "/t/home", "app/../../srv/notes") == :place("/t/srv/notes")
+}
+
+// Doubles some slashes, and puts ./ before a relative path up to twice.
+fn respelled(path: Str, edit rng: Rng) -> Text {
+  spread = path.replace("/", "/".repeat(1 + rng.below(2)))
+  if path.starts_with("/") { spread } else { "./".repeat(rng.below(3)) + spread }
+}
+
+test "no reading depends on how a path or a target is spelled" (seed: u16) {
+  var rng = random.new(seed)
+  tree = samples.random_tree(edit rng)
+  var twin = copy tree
+  for place, entry in tree.entries {
+    if entry.kind is :link(target) {
+      twin.entries[place] = trees.Entry { ..entry, kind: :link(respelled(target, edit rng)) }
+    }
+  }
+
+  for puzzle in candidates.find_puzzles(tree, edit rng).first_items(30) {
+    path = respelled(puzzle.path, edit rng)
+    expect resolve(twin, puzzle.start, path).answer == puzzle.truth
+    for mistake in Mistake.all {
+      expect resolve(twin, puzzle.start, path, mistake).answer == puzzle.answer_under(mistake)
+    }
+  }
 }
