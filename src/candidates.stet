@@ -71,7 +71,7 @@ fn shape_of_link(tree: Tree, link: Str, target: Str) -> Shape {
   Shape {
     is_link: true,
     is_absolute: target.starts_with("/"),
-    climbs_first: places.climbs_first(target),
+    climbs_first: places.after_first_climb(target) is not none,
     is_chain: answer != routes.resolve(tree, tree.top, link, :follows_one_link).answer,
     ending: ending_of(tree, link, answer),
   }

@@ -23,7 +23,16 @@ pub fn names(path: Str) -> List<Text> {
   found
 }
 
-pub fn climbs_first(path: Str) -> Bool { path == ".." or path.starts_with("../") }
+// Returns what follows a path's first move, if that move is `..`. A `.` is no move.
+pub fn after_first_climb(path: Str) -> Str? {
+  if path.starts_with("/") { return none }
+  for name in path.split('/') {
+    if name == ".." { return path.cut_text("..").1 }
+    if name is not "." | "" { return none }
+  }
+
+  none
+}
 
 // Lists the root, each folder on the way down, and the place itself.
 pub fn lineage(place: Str) -> List<Place> {

@@ -12,6 +12,16 @@ test is_within {
   "/", "/a"    => false
 }
 
+test after_first_climb {
+  ".."           => ""
+  "../../a"      => "/../a"
+  ".//./../a/.." => "/a/.."
+  "./"           => none
+  "..a"          => none
+  "a/../.."      => none
+  "/.."          => none
+}
+
 test path_between {
   "/a", "/a/b/c"   => "b/c"
   "/a/b", "/a/c/d" => "../c/d"

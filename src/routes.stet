@@ -149,8 +149,8 @@ fn Walk.follow(edit self, tree: Tree, name: Str, link: Place, target: Str, is_la
 
 fn target_as_read(target: Str, mistake: Mistake?) -> Text {
   if mistake == :absolute_as_relative and target.starts_with("/") { return ".{target}" }
-  if mistake == :target_from_inside_link and places.climbs_first(target) {
-    return ".{target.trim_prefix("..")}"
+  if mistake == :target_from_inside_link and places.after_first_climb(target) is some(rest) {
+    return ".{rest}"
   }
 
   target

@@ -59,8 +59,8 @@ def read(start, path, mistake):
             at = "/"
         elif mistake == FROM_WORKING_FOLDER:
             at = start
-        elif mistake == LINK_AS_FOLDER and names[0] == "..":
-            del names[0]
+        elif mistake == LINK_AS_FOLDER and [name for name in names if name != "."][:1] == [".."]:
+            names.remove("..")
         waiting = names + waiting
     return kernel.describe(at), visited
 
