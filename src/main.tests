@@ -36,6 +36,16 @@ test "survey names a part that it couldn't read, with its odd name quoted" with 
   })
 }
 
+test "survey doesn't count questions that Linux wouldn't confirm" with scenarios {
+  with_tree(() => {
+    io.make_folders("/u/a/shut")
+    put_link("/u/link", "a/shut")
+    file_details.chmod("/u/a/shut", 0o644)  // It can be listed, but link/.. is denied.
+    report = run_command("survey /u").stdout
+    expect report.contains("add:\n  a link to a folder that has a different parent\n")
+  })
+}
+
 test "the tree has to be a folder" with scenarios {
   with_tree(() => {
     expect run_command("survey /none")
