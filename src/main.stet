@@ -50,6 +50,13 @@ fn drill(take tree: Tree, options: Drill) {
 }
 
 fn describe(tree: Tree) {
+  // An instructor isn't promised a question that a drill would have to pass over.
+  claim before reports.survey(_, pool) {
+    every puzzle in pool {
+      disk.find_doubt(start: puzzle.start, path: puzzle.path, answer: puzzle.truth) returned none
+    }
+  }
+
   var rng = random.new(0)  // The same tree always gets the same report.
   io.write_stdout(reports.survey(tree, candidates.find_puzzles(tree, edit rng)))
 }
