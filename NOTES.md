@@ -33,8 +33,8 @@
   confirmed after the reply is withdrawn and replaced. After a change, the tree is surveyed again.
 - If the tree is removed during a drill, or a link takes the place of its top or of a folder above
   that, the drill prints its summary and exits with 2.
-- Questions are built around a sample of each sort of link, so `survey` counts one sample's, and a
-  very long drill can run out.
+- Questions are built around a sample of each sort of link, so a very long drill can run out.
+  `survey` counts those of one sample that Linux confirms for the user who runs it.
 - `q` or the end of input stops a drill and prints its summary. Any other stray reply is asked again.
 - A mistake is "likely" once it has predicted at least two answers, one of them alone, and more than
   half of those that could show it. It's "since corrected" if the last two of those were right, and

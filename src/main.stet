@@ -6,6 +6,7 @@ import ./candidates
 import ./disk
 import ./drills
 import ./places
+import ./puzzles { Puzzle }
 import ./reports
 import ./routes
 import ./trees { Tree }
@@ -58,7 +59,13 @@ fn describe(tree: Tree) {
   }
 
   var rng = random.new(0)  // The same tree always gets the same report.
-  io.write_stdout(reports.survey(tree, candidates.find_puzzles(tree, edit rng)))
+  var confirmed = List<Puzzle>()
+  for puzzle in candidates.find_puzzles(tree, edit rng) {
+    doubt = disk.find_doubt(tree, puzzle.start, puzzle.path, puzzle.truth, puzzle.files(tree))
+    if doubt is none { confirmed.push(puzzle) }
+  }
+
+  io.write_stdout(reports.survey(tree, confirmed))
 }
 
 fn explain(tree: Tree, from: Str, path: Str) {

@@ -47,7 +47,16 @@ pub fn lineage(place: Str) -> List<Place> {
 
 // Lists some places and all the folders above them, once each, with a folder before what's in it.
 pub fn with_folders_above(given: [Place]) -> List<Place> {
-  Set.of(given.flat_map(place => lineage(place))).keys().sorted_by(place => names(place))
+  var found = Set<Place>()
+  for place in given {
+    var at = copy place
+    while not found.has(at) {
+      found.add(at)
+      at = parent(at)
+    }
+  }
+
+  found.keys().sorted_by(place => names(place))
 }
 
 pub fn is_within(place: Str, folder: Str) -> Bool {

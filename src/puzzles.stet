@@ -75,6 +75,13 @@ pub fn Puzzle.of(tree: Tree, start: Str, path: Str) -> Puzzle? {
   if misreadings.is_empty() { none } else { Puzzle { start, path, truth, misreadings } }
 }
 
+// Every place that any reading looks up, whether or not it exists, and the folders above those.
+pub fn Puzzle.files(self, tree: Tree) -> List<Place> {
+  var visited = resolve(tree, @start, @path).visited()
+  for mistake in Mistake.all { visited += resolve(tree, @start, @path, mistake).visited() }
+  places.with_folders_above(visited + [@start])
+}
+
 // Returns the mistakes that explain a student's answer.
 pub fn Puzzle.blame(self, answer: Answer) -> List<Mistake> {
   claim every mistake in result { @misreadings.has(Misreading { mistake, answer }) }

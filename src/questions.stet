@@ -1,9 +1,8 @@
 // Turns a puzzle into a multiple-choice question.
 import random { Rng }
-import ./mistakes { Mistake }
 import ./places { Place }
 import ./puzzles { Puzzle }
-import ./routes { Answer, resolve }
+import ./routes { Answer }
 import ./trees { Tree }
 import ./wording
 
@@ -29,7 +28,7 @@ pub fn Question.new(tree: Tree, puzzle: Puzzle, edit rng: Rng) -> Question {
   // Wherever a mistake leads, a choice has the words for that.
   claim every wrong in puzzle.misreadings { has_words_for(tree, result.choices, wrong.answer) }
 
-  watched = visited_by_any_reading(tree, puzzle)
+  watched = puzzle.files(tree)
   var choices: List<Choice> = [choice_of(tree, puzzle.truth)]
   for index, wrong in puzzle.misreadings {
     invariant every done in puzzle.misreadings[..index] {
@@ -97,15 +96,6 @@ fn offer(edit choices: List<Choice>, tree: Tree, answer: Answer, edit rng: Rng) 
   }
 
   choices.insert(rng.below(choices.size + 1), choice)
-}
-
-fn visited_by_any_reading(tree: Tree, puzzle: Puzzle) -> List<Place> {
-  var visited = resolve(tree, puzzle.start, puzzle.path).visited()
-  for mistake in Mistake.all {
-    visited += resolve(tree, puzzle.start, puzzle.path, mistake).visited()
-  }
-
-  places.with_folders_above(visited + [puzzle.start])
 }
 
 // Plausible answers to make up the numbers. Errors are among them, so that seeing one is no hint.
