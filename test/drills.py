@@ -2,6 +2,7 @@
 """Plays whole drills against $PROGRAM on the real disk, as several kinds of student."""
 import os
 import re
+import time
 
 from sessions import expert, opened, play
 
@@ -66,11 +67,19 @@ def relink(link, target):
     os.replace(f"{link}.new", link)
 
 
+def remake(folder):
+    """Most file systems give the new folder the inode number that the old one has just freed."""
+    time.sleep(0.05)  # File times are coarse.
+    os.rmdir(folder)
+    os.mkdir(folder)
+
+
 def test_a_change_withdraws_the_question():
     changes = {
         "retargeted": (lambda top: relink(f"{top}/link", "a"), True),
         "made again alike": (lambda top: relink(f"{top}/link", "a/b"), True),
         "target removed": (lambda top: os.rmdir(f"{top}/a/b"), True),
+        "target made again": (lambda top: remake(f"{top}/a/b"), True),
         "mode changed": (lambda top: os.chmod(f"{top}/a", 0o751), True),
         "unrelated": (lambda top: os.mkdir(f"{top}/a/unrelated"), False),
     }
