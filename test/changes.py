@@ -32,16 +32,30 @@ def remove(place):
     shutil.rmtree(place) if kind_of(place) == "folder" else os.remove(place)
 
 
-def replace_with_twin(place):
-    """Puts a new one in its place, with the same name, target, mode, owner and contents."""
-    old, was = f"{place}.old", os.lstat(place)
-    os.rename(place, old)
-    if kind_of(old) == "folder":
-        shutil.copytree(old, place, symlinks=True)
+def copy(original, twin):
+    """Makes a new one with the same target, mode, owner and contents."""
+    was = os.lstat(original)
+    if kind_of(original) == "folder":
+        shutil.copytree(original, twin, symlinks=True)
     else:
-        shutil.copy2(old, place, follow_symlinks=False)
-    os.lchown(place, was.st_uid, was.st_gid)
+        shutil.copy2(original, twin, follow_symlinks=False)
+    os.lchown(twin, was.st_uid, was.st_gid)
+
+
+def replace_with_twin(place):
+    old = f"{place}.old"
+    os.rename(place, old)
+    copy(old, place)
     remove(old)
+
+
+def remake(place):
+    """Removes it before making its twin, which is then likely to get the same inode number."""
+    spare = f"{place}.spare"
+    copy(place, spare)
+    remove(place)
+    copy(spare, place)
+    remove(spare)
 
 
 def make_link(place):
@@ -55,7 +69,7 @@ def kind_of(place):
 
 
 # Only root can give a file away. For anyone else, src/disk.tests covers that on the fake disk.
-FOR_ANY = [remove, replace_with_twin] + [change_owner, change_group] * (os.geteuid() == 0)
+FOR_ANY = [remove, replace_with_twin, remake] + [change_owner, change_group] * (os.geteuid() == 0)
 CHANGES = {
     "absent": [edit, os.mkdir, make_link],
     "file": [edit, change_mode] + FOR_ANY,
