@@ -41,10 +41,11 @@ and 2 for a wrong command line or a tree that can't be read.
 Proved, with where each proof stops:
 - A verdict is given only after a check that began after the student's reply, in which the file
   system gave the expected answer and every name that the question watches was as surveyed. That
-  covers whether it exists, its kind, inode, device, mode, owner and group, and, unless it's a
-  folder, its time of last change. `explain` shows an answer only after such a check too. Choosing
-  the names to watch, spelling the paths for the system calls, reading a link's target and
-  recognizing "too many links" are only tested.
+  covers whether it exists, its kind, inode, device, mode, owner and group, and its time of last
+  change, or for a folder its time of creation. `explain` shows an answer only after such a check
+  too, and `survey` counts a question only after one. Choosing the names to watch, spelling the
+  paths for the system calls, reading a link's target and a time of creation, and recognizing "too
+  many links" are only tested.
 - The summary is given only confirmed answers, and no more than were graded, so a withdrawn question
   can't count. That every graded answer is counted, and the sums, are only tested.
 - The reply is taken for the latest question, and a letter picks the choice at its position.
@@ -71,9 +72,9 @@ Only tested, by the scripts in test/, in random trees on the real disk:
 - routes.py compares all that `explain` prints with the kernel's own steps, and with a separate
   model of the mistakes.
 - verdicts.py does the same for the listings, choices, verdicts and summaries of whole drills.
-- changes.py edits, removes, replaces and adds names, and changes modes, owners and groups, while a
-  question is open. A question has to be withdrawn if the name is one of its own, and otherwise
-  graded. It changes owners and groups only when it's run as root.
+- changes.py edits, removes, replaces, remakes and adds names, and changes modes, owners and groups,
+  while a question is open. A question has to be withdrawn if the name is one of its own, and
+  otherwise graded. It changes owners and groups only when it's run as root.
 
 Also only tested:
 - The choice of questions. On a tree with every sort of link, simulated students with one mistake
@@ -84,4 +85,6 @@ Also only tested:
 The check is a series of system calls and takes no lock, so it can miss a change that's made in the
 instant between it and the verdict. It compares what it sees with the survey, so it also misses a
 change that leaves those details as they were, such as a name that's added and removed again, or a
-folder that's made again with the same inode number. Those can't alter the answer.
+folder that's moved away and back. Before Linux 5.8, or on a file system that keeps no time of
+creation, it misses a folder that's made again with the same inode number. Those can't alter the
+answer.

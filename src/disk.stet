@@ -123,6 +123,10 @@ fn entry_at(place: Str) -> Entry? {
     last file_details.metadata(follow: false) returned seen and is_record_of(result, seen)
   }
 
+  claim if succeeds and result is some(entry) and entry.kind is :folder {
+    last creation_time(place) returned created and entry.stamp.created == created
+  }
+
   found = try file_details.metadata(path_of(place), follow: false)
   kind: Kind = match found.kind {
     :folder => :folder
@@ -130,10 +134,26 @@ fn entry_at(place: Str) -> Entry? {
     else => :file
   }
 
-  // A folder's time moves whenever any name in it does, which says nothing about the folder itself.
-  changed = if kind is :folder { none } else { some(found.changed) }
-  stamp = Stamp { mode: found.mode, user: found.user, group: found.group, changed }
+  // A new folder often gets a removed one's inode number, so it takes a time to tell them apart.
+  // Its time of last change won't do, since that moves whenever any name in it does.
+  var stamp = Stamp { mode: found.mode, user: found.user, group: found.group }
+  if kind is :folder { stamp.created = creation_time(place) } else { stamp.changed = found.changed }
   Entry { kind, identity: identity_of(found), stamp }
+}
+
+// Returns none if the kernel or the file system doesn't keep one.
+fn creation_time(folder: Str) -> Int? {
+  // Opened as the parent of some name, the folder doesn't have to be readable.
+  opened = match FileInfo.open_parent(path_of(places.child(folder, "any")), :read) {
+    :ok(handle) => handle
+    :failed(reason) => fail io.error(path_of(folder), reason)
+  }
+
+  match FileInfo.id_of(opened) {
+    :ok(identity) => identity.created
+    :unsupported => none
+    :failed(reason) => fail io.error(path_of(folder), reason)
+  }
 }
 
 // An entry keeps each detail whose change has to withdraw a question.

@@ -104,3 +104,10 @@ test "a change elsewhere is no reason for doubt" {
   io.save("/t/home/unrelated", "")
   expect doubt_about(tree) is none
 }
+
+test "a folder whose time of creation can't be read isn't taken to be unchanged" {
+  make_tree()
+  tree = survey("/t")
+  FileInfo.id_of.answer_next(:failed(:other))
+  expect doubt_about(tree) is some(:unreadable(_))
+}

@@ -8,8 +8,15 @@ pub type Kind = folder | file | link(target: Text)
 // Two names with the same identity are one file, as hard links are.
 pub data Identity { device: Int, inode: Int }
 
-// Details that matter only for noticing a change.
-pub data Stamp { mode: Int = 0, user: Int = 0, group: Int = 0, changed: FileTime? = none }
+// Details that matter only for noticing a change. A folder has its time of creation, if the system
+// reports one, and anything else has its time of last change.
+pub data Stamp {
+  mode: Int = 0,
+  user: Int = 0,
+  group: Int = 0,
+  changed: FileTime? = none,
+  created: Int? = none,
+}
 
 pub data Entry { kind: Kind, identity: Identity, stamp: Stamp = Stamp {} }
 
