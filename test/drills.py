@@ -2,7 +2,9 @@
 """Plays whole drills against $PROGRAM on the real disk, as several kinds of student."""
 import os
 import re
+import subprocess
 import time
+from concurrent.futures import ThreadPoolExecutor
 
 from sessions import expert, opened, play
 
@@ -105,8 +107,24 @@ def test_a_large_tree():
     assert play(make_tree("large", files, links), 20, expert).endswith("You got 20 of 20 right.\n")
 
 
+def test_a_file_that_never_rests():
+    """The only chain ends at the log, and there are always more working folders to ask it from."""
+    links = {"var/today": "log", "latest": "var/today", "calm": "d1/notes"}
+    top = make_tree("busy", ["var/log", "d1/notes"], links)
+    for number in range(10_000):
+        os.makedirs(f"{top}/d{number % 100}/e{number}")
+    command = [os.environ["PROGRAM"], "drill", top, "--seed", "1"]
+    with ThreadPoolExecutor() as threads, open(f"{top}/var/log", "wb", buffering=0) as log:
+        drill = threads.submit(subprocess.check_output, command, input=b"a\n" * 1000, timeout=60)
+        while not drill.done():
+            log.write(b".")
+            time.sleep(0.001)
+    assert b" of 10 right." in drill.result(), drill.result()
+
+
 test_the_kernel_gets_full_marks()
 test_a_student_who_cancels_is_found_out()
 test_odd_names_are_safe_and_exact()
 test_a_change_withdraws_the_question()
 test_a_large_tree()
+test_a_file_that_never_rests()
