@@ -101,6 +101,9 @@ fn Drill.ask_all(edit self, count: Int) {
 
 // Passes over any question that's already doubtful, so that the student doesn't spend time on it.
 fn Drill.next_question(edit self) -> Question? {
+  // However busy the tree is, the student waits for no more than one survey.
+  claim disk.survey.calls.size <= 1
+
   claim before planning.pick(_, history) { history == old @history }
   claim if succeeds and result is some(question) { question.puzzle.is_about(@tree) }
   claim every asked in old @used { @used.has(asked) }
