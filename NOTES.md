@@ -30,7 +30,8 @@
   Passing through the folders directly above the top, and back in, doesn't count as leaving.
 - A question has four choices, or more if its readings give more answers.
 - A question that can't be confirmed before it's shown is passed over silently. One that can't be
-  confirmed after the reply is withdrawn and replaced. After a change, the tree is surveyed again.
+  confirmed after the reply is withdrawn and replaced. After a change, the tree is surveyed again,
+  but only once in the search for one question.
 - If the tree is removed during a drill, or a link takes the place of its top or of a folder above
   that, the drill prints its summary and exits with 2.
 - Questions are built around a sample of each sort of link, so a very long drill can run out.

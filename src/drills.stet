@@ -112,12 +112,18 @@ fn Drill.next_question(edit self) -> Question? {
       and @used.has((question.puzzle.start, question.puzzle.path))
   }
 
+  var has_surveyed = false
   loop {
+    invariant disk.survey.calls.size == if has_surveyed { 1 } else { 0 }
+
     puzzle = @pool.swap_remove(try planning.pick(@pool, @history))
     @used.add((puzzle.start, puzzle.path))
     question = Question.new(@tree, puzzle, edit @rng)
     doubt = doubt_about(@tree, question) else return question
-    if doubt is :changed(_) { @survey_again() }
+    if doubt is :changed(_) and not has_surveyed {
+      @survey_again()
+      has_surveyed = true
+    }
   }
 }
 
