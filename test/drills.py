@@ -107,10 +107,27 @@ def test_a_large_tree():
     assert play(make_tree("large", files, links), 20, expert).endswith("You got 20 of 20 right.\n")
 
 
-def test_a_file_that_never_rests():
-    """The only chain ends at the log, and there are always more working folders to ask it from."""
+def tree_with_a_log(name):
+    """Its only chain ends at the log, so a drill has reason to keep asking about that."""
     links = {"var/today": "log", "latest": "var/today", "calm": "d1/notes"}
-    top = make_tree("busy", ["var/log", "d1/notes"], links)
+    return make_tree(name, ["var/log", "d1/notes"], links)
+
+
+def test_a_file_that_changes_under_every_question():
+    top = tree_with_a_log("logged")
+
+    def slow_expert(question):
+        time.sleep(0.02)  # File times are coarse.
+        with open(f"{top}/var/log", "a") as log:
+            log.write(".")
+        return expert(question)
+
+    output = play(top, 10, slow_expert)
+    assert "You got 10 of 10" in output and output.count("is withdrawn") <= 2, output
+
+
+def test_a_file_that_never_rests():
+    top = tree_with_a_log("busy")
     for number in range(10_000):
         os.makedirs(f"{top}/d{number % 100}/e{number}")
     command = [os.environ["PROGRAM"], "drill", top, "--seed", "1"]
@@ -127,4 +144,5 @@ test_a_student_who_cancels_is_found_out()
 test_odd_names_are_safe_and_exact()
 test_a_change_withdraws_the_question()
 test_a_large_tree()
+test_a_file_that_changes_under_every_question()
 test_a_file_that_never_rests()
