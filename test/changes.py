@@ -121,6 +121,23 @@ class Meddler:
         return place
 
 
+class Fidget:
+    """Picks some of the first question's files, and makes them again before every answer."""
+
+    def __init__(self, rng, top):
+        self.rng, self.top, self.restless = rng, top, None
+
+    def __call__(self, question):
+        if self.restless is None:
+            files = sorted(files_of(question.start, question.path))
+            own = [place for place in files if place.startswith(f"{self.top}/a/")]
+            self.restless = self.rng.sample(own, min(len(own), self.rng.randint(1, 3)))
+        wait_for_a_new_time(self.top)
+        for place in filter(os.path.lexists, self.restless):
+            remake(place)
+        return expert(question)
+
+
 seen = Counter()
 for seed in range(60):
     rng = random.Random(seed)
@@ -139,3 +156,15 @@ for seed in range(60):
 
 # Every change was tried both on a question's own files and elsewhere.
 assert len(seen) == 2 * sum(map(len, CHANGES.values())), seen
+
+# It takes two changes to know that a name is restless. After that, it costs the student nothing.
+withdrawals = Counter()
+for seed in range(40):
+    rng = random.Random(seed)
+    top = kernel.make_tree(rng, f"restless{seed}")
+    kernel.fill(rng, top, f"{top}/b", 0)  # There are other questions to ask.
+    transcript = play(top, 8, Fidget(rng, top), seed)
+    withdrawals[transcript.count("is withdrawn")] += 1
+    assert "You got 8 of 8" in transcript and max(withdrawals) <= 2, (seed, transcript)
+
+assert withdrawals[2] >= 10, withdrawals
