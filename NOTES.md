@@ -32,6 +32,8 @@
 - A question that can't be confirmed before it's shown is passed over silently. One that can't be
   confirmed after the reply is withdrawn and replaced. After a change, the tree is surveyed again,
   but only once in the search for one question.
+- If two surveys running find that a name has changed, as a log's would, its questions come after all
+  the others until the next survey.
 - If the tree is removed during a drill, or a link takes the place of its top or of a folder above
   that, the drill prints its summary and exits with 2.
 - Questions are built around a sample of each sort of link, so a very long drill can run out.

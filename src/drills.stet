@@ -52,7 +52,9 @@ type Drill {
   tree: Tree,
   pool: List<Puzzle>,
   rng: Rng,
-  used: Set<(Place, Text)> = Set(),  // so that a new survey doesn't bring back an old question
+  used: Set<(Place, Text)> = Set(),     // so that a new survey doesn't bring back an old question
+  last_changes: Set<Place> = Set(),     // what the latest survey found to have changed
+  put_off: Set<(Place, Text)> = Set(),  // the questions that would probably be withdrawn
   history: List<Response> = [],
   withdrawn: Size = 0,
   has_asked: Bool = false,
@@ -104,7 +106,7 @@ fn Drill.next_question(edit self) -> Question? {
   // However busy the tree is, the student waits for no more than one survey.
   claim disk.survey.calls.size <= 1
 
-  claim before planning.pick(_, history) { history == old @history }
+  claim before planning.pick(_, history, _) { history == old @history }
   claim if succeeds and result is some(question) { question.puzzle.is_about(@tree) }
   claim every asked in old @used { @used.has(asked) }
   claim if succeeds and result is some(question) {
@@ -116,7 +118,7 @@ fn Drill.next_question(edit self) -> Question? {
   loop {
     invariant disk.survey.calls.size == if has_surveyed { 1 } else { 0 }
 
-    puzzle = @pool.swap_remove(try planning.pick(@pool, @history))
+    puzzle = @pool.swap_remove(try planning.pick(@pool, @history, @put_off))
     @used.add((puzzle.start, puzzle.path))
     question = Question.new(@tree, puzzle, edit @rng)
     doubt = doubt_about(@tree, question) else return question
@@ -128,9 +130,27 @@ fn Drill.next_question(edit self) -> Question? {
 }
 
 fn Drill.survey_again(edit self) {
-  @tree = disk.survey(@tree.top)
+  claim @used == old @used and @history == old @history
+  claim disk.survey.calls.size == 1
+
+  tree = disk.survey(@tree.top)
+  changes = tree.changes_since(@tree)
+  @tree = tree
   @pool = candidates.find_puzzles(@tree, edit @rng)
   @pool.retain(puzzle => not @used.has((puzzle.start, puzzle.path)))
+
+  // What has changed for two surveys running, as a log does, is likely to change again.
+  @put_off = questions_that_need(changes.intersection(@last_changes), @tree, @pool)
+  @last_changes = changes
+}
+
+fn questions_that_need(files: Set<Place>, tree: Tree, pool: [Puzzle]) -> Set<(Place, Text)> {
+  var found = Set<(Place, Text)>()
+  for puzzle in pool {
+    if puzzle.files(tree).any(place => files.has(place)) { found.add((puzzle.start, puzzle.path)) }
+  }
+
+  found
 }
 
 type Outcome = confirmed(Response) | withdrawn(Doubt) | stopped

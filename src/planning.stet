@@ -1,7 +1,7 @@
 // Chooses the next question from the answers so far.
 import ./diagnosis { Finding, Response }
 import ./mistakes { Mistake }
-import ./places
+import ./places { Place }
 import ./puzzles { Puzzle }
 
 // After this many questions running on one mistake, the drill takes a turn on something else, or a
@@ -10,14 +10,20 @@ const longest_run = 2
 
 const names_in_short_path = 4
 
-// Returns the position of the most useful puzzle.
-pub fn pick(pool: [Puzzle], history: [Response]) -> Int? {
+// Returns the position of the most useful puzzle. Those whose working folder and path are in
+// `put_off` come after all the others.
+pub fn pick(pool: [Puzzle], history: [Response], put_off: Set<(Place, Text)> = Set()) -> Int? {
   findings = diagnosis.findings(history)
   suspects = to_follow_up(findings, history)
   held = findings.filter(found => found.standing != :overcome).map(found => found.mistake)
   times_tested = Mistake.all.map(mistake => history.count(past => is_fair_test(past, mistake)))
   pool.find_max_by(puzzle => {
-    (insight(puzzle, suspects, held), novelty(puzzle, times_tested, held), appeal(puzzle, history))
+    (
+      not put_off.has((puzzle.start, puzzle.path)),
+      insight(puzzle, suspects, held),
+      novelty(puzzle, times_tested, held),
+      appeal(puzzle, history),
+    )
   })
 }
 

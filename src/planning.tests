@@ -78,4 +78,15 @@ test "most of a drill's paths lead somewhere" {
   expect drill([], each(0..3), 12).count(past => past.puzzle.truth is :place(_)) > 6
 }
 
+test "a puzzle that's put off is picked only when no other is left" {
+  var rng = random.new(0)
+  pool = candidates.find_puzzles(samples.classroom(), edit rng)
+  var put_off = Set.of(pool.map(puzzle => (puzzle.start, puzzle.path)))
+  expect pick(pool, [], put_off) == pick(pool, [])
+
+  other = each(0..3)
+  _ = put_off.swap_remove((pool[other].start, pool[other].path))
+  expect pick(pool, [], put_off) == other
+}
+
 expect pick([], []) is none

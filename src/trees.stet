@@ -50,6 +50,12 @@ pub fn Tree.is_one_file(self, place: Str, other: Str) -> Bool {
     and one.identity == two.identity
 }
 
+// The places that have appeared, gone or changed since an earlier survey.
+pub fn Tree.changes_since(self, earlier: Tree) -> Set<Place> {
+  either = @entries.keys() + earlier.entries.keys()
+  Set.of(either.filter(place => @entries.get(place) != earlier.entries.get(place)))
+}
+
 // Returns the names that are known to be in a folder. Anything else has none.
 pub fn Tree.names_in(self, place: Str) -> [Text] {
   if @listings.get(place) is some(names) { names } else { [] }

@@ -24,3 +24,9 @@ test "two names are one file only if they have the same inode on the same device
   expect tree.is_one_file("/t/file", "/t/twin")
   expect not tree.is_one_file("/t/file", each("/t/other", "/t/mounted", "/t/absent"))
 }
+
+test "a place has changed if it's new, gone or different" {
+  earlier = samples.tree_of(["same", "link -> one", "gone"])
+  later = samples.tree_of(["same", "link -> two", "new"])
+  expect later.changes_since(earlier) == Set.of(["/t/link", "/t/gone", "/t/new"])
+}

@@ -122,20 +122,21 @@ class Meddler:
 
 
 class Fidget:
-    """Picks some of the first question's files, and makes them again before every answer."""
+    """Picks some of an early question's files, and makes them again before every answer."""
 
     def __init__(self, rng, top):
-        self.rng, self.top, self.restless = rng, top, None
+        self.rng, self.top, self.restless = rng, top, []
 
     def __call__(self, question):
-        if self.restless is None:
+        if not self.restless:
             files = sorted(files_of(question.start, question.path))
             own = [place for place in files if place.startswith(f"{self.top}/a/")]
             self.restless = self.rng.sample(own, min(len(own), self.rng.randint(1, 3)))
+        letter = expert(question)
         wait_for_a_new_time(self.top)
         for place in filter(os.path.lexists, self.restless):
             remake(place)
-        return expert(question)
+        return letter
 
 
 seen = Counter()
@@ -163,8 +164,8 @@ for seed in range(40):
     rng = random.Random(seed)
     top = kernel.make_tree(rng, f"restless{seed}")
     kernel.fill(rng, top, f"{top}/b", 0)  # There are other questions to ask.
-    transcript = play(top, 8, Fidget(rng, top), seed)
+    transcript = play(top, 12, Fidget(rng, top), seed)
     withdrawals[transcript.count("is withdrawn")] += 1
-    assert "You got 8 of 8" in transcript and max(withdrawals) <= 2, (seed, transcript)
+    assert "You got 12 of 12" in transcript and max(withdrawals) <= 2, (seed, transcript)
 
 assert withdrawals[2] >= 10, withdrawals
