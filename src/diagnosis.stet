@@ -1,6 +1,6 @@
 // Works out from a student's answers which mistakes they make, and so what to ask next.
 import ./mistakes { Mistake }
-import ./puzzles { Puzzle }
+import ./puzzles { Misreading, Puzzle }
 import ./routes { Answer }
 
 // An answer that was graded.
@@ -8,7 +8,13 @@ pub data Response { puzzle: Puzzle, answer: Answer }
 
 pub fn Response.is_right(self) -> Bool { @answer == @puzzle.truth }
 
-pub fn Response.blamed(self) -> List<Mistake> { @puzzle.blame(@answer) }
+pub fn Response.blamed(self) -> List<Mistake> {
+  claim every mistake in Mistake.all {
+    result.has(mistake) == @puzzle.misreadings.has(Misreading { mistake, answer: @answer })
+  }
+
+  @puzzle.blame(@answer)
+}
 
 pub table Standing | label: Str {
   possible         | "Possible"

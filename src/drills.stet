@@ -23,9 +23,12 @@ pub fn run(take tree: Tree, count: Int, take rng: Rng) {
     }
   }
 
-  // The reply is taken for the question that's on the screen.
-  claim before take_answer(_, question, _) {
-    last screens.question(_, shown, _, _) returned _ and shown == question
+  // The reply is taken for the question that's on the screen, and the survey that it was drawn
+  // from.
+  claim before take_answer(surveyed, question, _) {
+    last screens.question(drawn, shown, _, _) returned _
+      and shown == question
+      and identical(drawn, surveyed)
   }
 
   // The score and the diagnosis rest on confirmed answers alone, and on no more than were graded.
@@ -159,6 +162,8 @@ fn take_answer(tree: Tree, question: Question, edit input: io.Reader) -> Outcome
   // The disk is checked after the student's one reply, and never while they're still thinking.
   claim before disk.find_doubt(_, _, _, _, _) { read_reply returned _ }
   claim read_reply.calls.size == 1
+  claim before read_reply(choices, _) { choices == question.choices }
+  claim before disk.find_doubt(surveyed, _, _, _, _) { identical(surveyed, tree) }
 
   claim if succeeds and result is :confirmed(response) {
     last read_reply returned reply and reply is :choose(chosen) and chosen.answer == response.answer
@@ -185,6 +190,12 @@ fn doubt_about(tree: Tree, question: Question) -> Doubt? {
 }
 
 fn read_reply(choices: [Choice], edit input: io.Reader) -> Reply {
+  claim if succeeds and result is :choose(_) {
+    last io.Reader.read_line returned line
+      and line is some(typed)
+      and screens.parse_reply(typed, choices) == result
+  }
+
   loop {
     io.write_stdout(screens.prompt(choices))
     line = input.read_line()

@@ -73,6 +73,14 @@ fn explain(tree: Tree, from: Str, path: Str) {
     last disk.find_doubt(start: start, path: shown, answer: truth) returned none
   }
 
+  // The route is the one with no mistake, and each of its steps was checked.
+  claim before reports.explanation(_, start, _, steps, _) {
+    steps == routes.resolve(tree, start, path, none).steps
+      and last disk.find_doubt(surveyed, _, _, _, watched) returned none
+      and identical(surveyed, tree)
+      and every step in steps { watched.has(step.place) }
+  }
+
   start = match routes.resolve(tree, tree.top, from).answer {
     some(:place(place)) if tree.is_folder(place) => place
     else => fail Refusal { message: "--from has to name a folder in the tree" }

@@ -47,10 +47,20 @@ pub fn lineage(place: Str) -> List<Place> {
 
 // Lists some places and all the folders above them, once each, with a folder before what's in it.
 pub fn with_folders_above(given: [Place]) -> List<Place> {
+  claim every place in given { result.has(place) }
+  claim every place in result { result.has(parent(place)) }
+
   var found = Set<Place>()
-  for place in given {
+  for index, place in given {
+    invariant every done in given[..index] { found.has(done) }
+    invariant every known in found { found.has(parent(known)) }
+
     var at = copy place
     while not found.has(at) {
+      invariant every done in given[..index] { found.has(done) }
+      invariant at == place or found.has(place)
+      invariant every known in found { found.has(parent(known)) or parent(known) == at }
+
       found.add(at)
       at = parent(at)
     }

@@ -77,6 +77,13 @@ pub fn Puzzle.of(tree: Tree, start: Str, path: Str) -> Puzzle? {
 
 // Every place that any reading looks up, whether or not it exists, and the folders above those.
 pub fn Puzzle.files(self, tree: Tree) -> List<Place> {
+  claim every step in resolve(tree, @start, @path, none).steps { result.has(step.place) }
+  claim every mistake in Mistake.all {
+    every step in resolve(tree, @start, @path, mistake).steps { result.has(step.place) }
+  }
+
+  claim result.has(@start) and every place in result { result.has(places.parent(place)) }
+
   var visited = resolve(tree, @start, @path).visited()
   for mistake in Mistake.all { visited += resolve(tree, @start, @path, mistake).visited() }
   places.with_folders_above(visited + [@start])

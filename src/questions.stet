@@ -21,6 +21,7 @@ pub type Question {
 pub fn Question.new(tree: Tree, puzzle: Puzzle, edit rng: Rng) -> Question {
   proved require puzzle.has_no_alias(tree)
   claim result.puzzle == puzzle
+  claim result.watched == puzzle.files(tree)
   claim are_distinct(tree, result.choices)
   claim result.choices.any(choice => choice.answer == puzzle.truth)
   claim are_labeled(tree, result.choices)
