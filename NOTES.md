@@ -3,10 +3,22 @@
 ## Open questions about the spec
 - **Which mistakes are "common"?** The spec names one. Six more were chosen here, and README.md
   lists all seven. An instructor should check them against what the class really gets wrong.
-- **What are a question's "files", and when have they "changed"?** Taken widely: every name that
-  the question shows or that any reading of its path looks up, even one that wasn't there. Editing
-  such a file counts, though it can't alter the answer. A new, unrelated name beside it doesn't.
-  Replacing a folder on the way counts, and so does changing its mode, owner or group.
+- **What are a question's "files", and when have they "changed"?** Taken widely: every name that the
+  question shows or that any reading of its path looks up, even one that wasn't there. Editing such
+  a file counts, though it can't alter the answer. A new, unrelated name beside it doesn't.
+  Replacing a folder on the way counts, and so does changing its mode, owner or group. A change to a
+  folder's ACL alone doesn't, unless it stops the path. Nor does a change that's undone before the
+  reply and leaves no trace, such as a name that's added and removed. Catching those would take a
+  watch on each folder while the student thinks.
+- **Should a path be asked about if the student may not open what it leads to?** It is. The answer
+  is the file or folder where it leads, though a real `cat` or `ls` there is denied, and opening a
+  socket fails too. The alternatives are to leave those out, or to offer "Permission denied".
+- **Is a link inside the tree if its absolute target goes through a link above the top?** That
+  happens where /home is itself a link. It counts as leaving the tree, so it gets no questions, and
+  `survey` may ask for an absolute link though there is one. The alternative is to survey that way
+  in.
+- **Are two choices the same if they only look alike?** A Latin o and a Cyrillic one make different
+  names, and both are shown as they are. The alternative is to escape every name that isn't ASCII.
 - **What if two mistakes predict the same answer?** Both are named as possible, and the next
   question tells them apart if the tree allows it.
 - **Should a student's results be kept?** The spec doesn't say so, and nothing is saved.
@@ -32,13 +44,14 @@
 - A question that can't be confirmed before it's shown is passed over silently. One that can't be
   confirmed after the reply is withdrawn and replaced. After a change, the tree is surveyed again,
   but only once in the search for one question.
-- If two surveys running find that a name has changed, as a log's would, its questions come after all
-  the others until the next survey.
+- If two surveys running find that a name has changed, as a log's would, its questions come after
+  all the others until the next survey.
 - If the tree is removed during a drill, or a link takes the place of its top or of a folder above
   that, the drill prints its summary and exits with 2.
 - Questions are built around a sample of each sort of link, so a very long drill can run out.
   `survey` counts those of one sample that Linux confirms for the user who runs it.
-- `q` or the end of input stops a drill and prints its summary. Any other stray reply is asked again.
+- `q` or the end of input stops a drill and prints its summary. Any other stray reply is asked
+  again.
 - A mistake is "likely" once it has predicted at least two answers, one of them alone, and more than
   half of those that could show it. It's "since corrected" if the last two of those were right, and
   otherwise "possible". An answer that several mistakes predict stops counting against the others

@@ -24,7 +24,7 @@ to confirm the mistake, tell it from another, or look for a new one.
       the file …/srv/notes
 
 The exit code is 0 whatever the score, 1 if no question could be set or the path can't be explained,
-and 2 for a wrong command line or a tree that can't be read.
+and 2 for a wrong command line, a tree that can't be read, or input or output that fails.
 
 ## The mistakes
 | A student who | Expects |
@@ -42,13 +42,19 @@ Proved, with where each proof stops:
 - A verdict is given only after a check that began after the student's reply, in which the file
   system gave the expected answer and every name that the question watches was as surveyed. That
   covers whether it exists, its kind, inode, device, mode, owner and group, and its time of last
-  change, or for a folder its time of creation. `explain` shows an answer only after such a check
-  too, and `survey` counts a question only after one. Choosing the names to watch, spelling the
-  paths for the system calls, reading a link's target and a time of creation, and recognizing "too
-  many links" are only tested.
+  change, or for a folder its time of creation. Spelling the paths for the system calls, reading a
+  link's target and a time of creation, and recognizing "too many links" are only tested.
+- A question watches its working folder, the place of every step that the resolver takes in any
+  reading, and the folders above those. Finding the folder above a place is only tested.
+- `explain` shows an answer and a route only after such a check of that answer and that route's
+  steps. The mistakes' answers that it lists come from the survey alone. `survey` counts a question
+  only after the file system has given its answer.
+- The search for a question takes at most one new survey, however busy the tree is. A withdrawal
+  may bring one more before it.
 - The summary is given only confirmed answers, and no more than were graded, so a withdrawn question
   can't count. That every graded answer is counted, and the sums, are only tested.
-- The reply is taken for the latest question, and a letter picks the choice at its position.
+- The reply is taken for the latest question, and a letter picks the choice at its position. That
+  the screen shows each choice beside its letter is only tested.
 - A verdict opens with the right grade, the confirmed answer, and the route that the resolver takes
   with no mistake, whatever the student chose. That the resolver agrees with Linux about each step
   is only tested.
@@ -74,11 +80,14 @@ Only tested, by the scripts in test/, in random trees on the real disk:
 - verdicts.py does the same for the listings, choices, verdicts and summaries of whole drills.
 - changes.py edits, removes, replaces, remakes and adds names, and changes modes, owners and groups,
   while a question is open. A question has to be withdrawn if the name is one of its own, and
-  otherwise graded. It changes owners and groups only when it's run as root.
+  otherwise graded. It changes owners and groups only when it's run as root. It also checks that
+  names which keep changing cost a student two questions at most, while there are others to ask.
+  This script and drills.py need a file system that keeps times of creation.
 
 Also only tested:
 - The choice of questions. On a tree with every sort of link, simulated students with one mistake
   are diagnosed in 10 questions, and those with two in 24.
+- That extra slashes or a leading `./`, in a path or a target, change no reading's answer.
 - The survey and its report, and the quoting of odd names. Unreadable folders are tried only on a
   fake disk.
 

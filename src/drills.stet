@@ -106,7 +106,7 @@ fn Drill.ask_all(edit self, count: Int) {
 
 // Passes over any question that's already doubtful, so that the student doesn't spend time on it.
 fn Drill.next_question(edit self) -> Question? {
-  // However busy the tree is, the student waits for no more than one survey.
+  // However busy the tree is, it can't keep this search going by bringing new surveys.
   claim disk.survey.calls.size <= 1
 
   claim before planning.pick(_, history, _) { history == old @history }
