@@ -53,3 +53,9 @@ def play(top, count, student, seed=1):
 
 def expert(question):
     return question.letters[opened(question.whole)]
+
+
+def output_of(*arguments, replies=""):
+    """Returns what a command prints. It has to succeed, and not hang."""
+    command = [os.environ["PROGRAM"], *arguments]
+    return subprocess.check_output(command, input=replies, text=True, timeout=60)
