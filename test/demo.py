@@ -1,9 +1,11 @@
 #!/usr/bin/env python3
 """Tries $PROGRAM on the demo's tree, as it's made and as an instructor might change it."""
 import os
+import stat
 import subprocess
 
-from sessions import expert, output_of, play
+from sessions import expert, output_of, play, skeptic
+from user import obey_modes, restrict
 
 MAKE_TREE = os.path.join(os.path.dirname(__file__), "../demo/make-tree.sh")
 TABLE = """\
@@ -21,6 +23,22 @@ letting .. or a final slash follow a file                   551                 
 def demo_tree(name):
     subprocess.run(["sh", MAKE_TREE, name], check=True)
     return os.path.realpath(name)
+
+
+def remarks(top):
+    """Returns the lines of a survey that come between its first and the blank one."""
+    return output_of("survey", top).split("\n\n")[0].split("\n")[1:]
+
+
+def check_drills(top, count):
+    for seed in range(count):
+        output = play(top, 10, skeptic, seed)
+        assert output.endswith("You got 10 of 10 right.\n"), (seed, output)
+
+
+def check_explanation(top):
+    explanation = output_of("explain", top, "srv/releases/readme")
+    assert f"That leads to the file {top}/srv/releases/notes\n" in explanation, explanation
 
 
 def test_an_untouched_tree():
@@ -48,4 +66,43 @@ def test_an_untouched_tree():
     ], asked
 
 
+def test_a_pipe_and_a_socket():
+    top = demo_tree("special")
+    for place, kind in [("etc/app.conf", stat.S_IFIFO), ("srv/releases/notes", stat.S_IFSOCK)]:
+        os.remove(f"{top}/{place}")
+        os.mknod(f"{top}/{place}", kind | 0o666)
+    assert " of 100 right." in output_of("drill", top, "-n", "100", replies="a\n" * 100)
+    check_drills(top, 20)
+    check_explanation(top)
+    assert remarks(top) == [
+        f"No question ends at {top}/etc/app.conf: not a regular file.",
+        f"No question ends at {top}/srv/releases/notes: not a regular file.",
+    ], remarks(top)
+
+
+def test_private_files():
+    top = demo_tree("private")
+    for place in ["etc/app.conf", "srv/releases/notes"]:
+        restrict(f"{top}/{place}", 0o000)
+    check_drills(top, 100)
+    check_explanation(top)
+    assert remarks(top) == [
+        f"No question ends at {top}/etc/app.conf: permission denied.",
+        f"No question ends at {top}/srv/releases/notes: permission denied.",
+    ], remarks(top)
+
+
+def test_a_folder_that_cant_be_read():
+    for mode in [0o111, 0o333, 0o000]:
+        top = demo_tree(f"shut{mode:o}")
+        restrict(f"{top}/srv/releases/v1", mode)
+        check_drills(top, 20)
+        expected = [f"Couldn't read {top}/srv/releases/v1: access is denied."]
+        assert remarks(top) == expected, remarks(top)
+
+
 test_an_untouched_tree()
+test_a_pipe_and_a_socket()  # Not even root can read these as files.
+obey_modes()
+test_private_files()
+test_a_folder_that_cant_be_read()

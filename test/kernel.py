@@ -43,6 +43,17 @@ def reach(path, flags=0):
     return place
 
 
+def can_open(path):
+    """Whether it's a regular file or a folder, and this user really can open it for reading."""
+    if not (os.path.isfile(path) or os.path.isdir(path)):
+        return False
+    try:
+        os.close(os.open(path, os.O_RDONLY))
+        return True
+    except PermissionError:
+        return False
+
+
 def describe(place):
     if os.path.islink(place):
         return f"the link {quote(place)} itself"

@@ -3,6 +3,8 @@ import os
 import re
 import subprocess
 
+import kernel
+
 PROMPT = b"or q to stop): "
 
 
@@ -53,6 +55,12 @@ def play(top, count, student, seed=1):
 
 def expert(question):
     return question.letters[opened(question.whole)]
+
+
+def skeptic(question):
+    """Answers rightly, and checks that an answer which is a place can really be opened."""
+    assert not os.path.exists(question.whole) or kernel.can_open(question.whole), question.screen
+    return expert(question)
 
 
 def output_of(*arguments, replies=""):
