@@ -35,6 +35,18 @@ def make_tree(rng, name):
     return top
 
 
+def places_in(folder):
+    """Lists all that this user can find and examine below a folder, a folder before its names."""
+    found = []
+    for name in sorted(os.listdir(folder)) if can_open(folder) else []:
+        place = f"{folder}/{name}"
+        if os.path.lexists(place):
+            found.append(place)
+        if os.path.isdir(place) and not os.path.islink(place):
+            found += places_in(place)
+    return found
+
+
 def reach(path, flags=0):
     """Returns the place where the kernel arrives, in one lookup."""
     handle = os.open(path, os.O_PATH | flags)
