@@ -10,9 +10,6 @@
   folder's ACL alone doesn't, unless it stops the path. Nor does a change that's undone before the
   reply and leaves no trace, such as a name that's added and removed. Catching those would take a
   watch on each folder while the student thinks.
-- **Should a path be asked about if the student may not open what it leads to?** It is. The answer
-  is the file or folder where it leads, though a real `cat` or `ls` there is denied, and opening a
-  socket fails too. The alternatives are to leave those out, or to offer "Permission denied".
 - **Is a link inside the tree if its absolute target goes through a link above the top?** That
   happens where /home is itself a link. It counts as leaving the tree, so it gets no questions, and
   `survey` may ask for an absolute link though there is one. The alternative is to survey that way
@@ -32,6 +29,8 @@
 6. The route that I'm shown is the one that Linux takes.
 7. The drill never changes the practice tree.
 8. No question comes up twice in a drill, even if it was withdrawn.
+9. If a verdict says that Linux gives me a file or folder, I could really open it after I replied.
+10. No pipe or device in the tree can make a command hang.
 
 ## Other rules
 - A question asks what opening a path gives, which is the kernel's reading. A shell's `cd` cancels
@@ -40,6 +39,13 @@
 - A path isn't asked about if any reading of it leaves the tree or needs a part that couldn't be
   read, or if two readings reach one file by different hard links. `survey` lists the unread parts.
   Passing through the folders directly above the top, and back in, doesn't count as leaving.
+- A question is asked, or counted by `survey`, only if its right answer is one of the three errors,
+  or a regular file or a folder that Linux lets this user open for reading. A pipe, socket or device
+  isn't opened to find out. Other places may be wrong choices, but "Permission denied" is no choice.
+  `explain` says where a path leads, whether or not that can be opened.
+- `survey` has a "No question ends at" line for each file that can't be a right answer. A pipe,
+  socket or device is "not a regular file" whatever its mode. If a file won't open for another reason
+  than permission, the line gives that reason. An unreadable folder has only its "Couldn't read".
 - A question has four choices, or more if its readings give more answers.
 - A question that can't be confirmed before it's shown is passed over silently. One that can't be
   confirmed after the reply is withdrawn and replaced. After a change, the tree is surveyed again,

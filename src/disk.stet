@@ -1,7 +1,7 @@
-// Everything that the program asks of the real file system. It never opens a file to read it.
+// Everything that the program asks of the real file system. It never reads a file's contents.
 import file_details
 import io
-import system
+import system { FsError }
 import unix { FileInfo, Metadata }
 import ./places { Place }
 import ./routes { Answer }
@@ -53,6 +53,50 @@ fn survey_folder(edit tree: Tree, folder: Str) -> List<Place> {
 
 // Why an answer can't be relied on.
 pub type Doubt = changed(Place) | kernel_disagrees | unreadable(reason: Text)
+
+// A question asks what opening a path gives, so an answer that's a place has to open as well.
+pub fn find_doubt_in_question(
+  tree: Tree,
+  start: Str,
+  path: Str,
+  answer: Answer,
+  watched: [Place],
+) -> Doubt? {
+  // Opening can wait for another program's lease, so the check for changes comes after it.
+  refusal = if answer is :place(place) { refusal_to_open(place) } else { none }
+  find_doubt(tree, start, path, answer, watched) else Doubt.unreadable("{try refusal}")
+}
+
+// Returns the tree's files that can't be a right answer, each with the reason.
+pub fn find_shut_files(tree: Tree) -> Map<Place, FsError> {
+  var shut = Map<Place, FsError>()
+  for place, entry in tree.entries {
+    if entry.kind is :file and refusal_to_open(place) is some(reason) { shut[place] = reason }
+  }
+
+  shut
+}
+
+// Returns none if this user can open the place for reading, and it's a regular file or a folder.
+// Anything else is :not_file, and isn't opened.
+fn refusal_to_open(place: Str) -> FsError? {
+  _ = file_details.open_regular_file(path_of(place)) catch e {
+    return if e.reason is :is_folder { refusal_to_list(place) } else { e.reason }
+  }
+
+  none
+}
+
+// Opening a folder wouldn't tell, since Stet also opens one that may be written but not read.
+fn refusal_to_list(folder: Str) -> FsError? {
+  match FileInfo.check_access(path_of(folder), :read) {
+    :done => {}
+    :failed(reason) => return reason
+    :unsupported => _ = io.list_names(path_of(folder)) catch e { return e.reason }
+  }
+
+  none
+}
 
 // Checks that the kernel gives this answer for the path right now, and that each watched place is
 // still as it was surveyed. Returns none if all is well.

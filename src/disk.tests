@@ -111,3 +111,27 @@ test "a folder whose time of creation can't be read isn't taken to be unchanged"
   FileInfo.id_of.answer_next(:failed(:other))
   expect doubt_about(tree) is some(:unreadable(_))
 }
+
+test "a question's answer has to open, though a path can be confirmed to lead there anyway" {
+  make_tree()
+  (path, place, mode) = each(
+    ("live/run", "/t/srv/app/run", 0o333),
+    ("live", "/t/srv/app", 0o111),
+    ("live", "/t/srv/app", 0o333),
+  )
+  expect find_doubt_in_question(survey("/t"), "/t/home", path, :place(place), [place]) is none
+
+  file_details.chmod(path_of(place), mode)
+  tree = survey("/t")
+  expect find_doubt(tree, "/t/home", path, :place(place), [place]) is none
+  expect find_doubt_in_question(tree, "/t/home", path, :place(place), [place])
+    == :unreadable("access is denied")
+}
+
+test "a folder is listed if the system can't say whether it may be read" {
+  make_tree()
+  (mode, refusal) = each((0o444, none), (0o333, some(FsError.denied)))
+  file_details.chmod("/t/srv/app", mode)
+  FileInfo.check_access.answer_next(:unsupported)
+  expect refusal_to_open("/t/srv/app") == refusal
+}

@@ -186,7 +186,7 @@ fn take_answer(tree: Tree, question: Question, edit input: io.Reader) -> Outcome
 
 fn doubt_about(tree: Tree, question: Question) -> Doubt? {
   puzzle = question.puzzle
-  disk.find_doubt(tree, puzzle.start, puzzle.path, puzzle.truth, question.watched)
+  disk.find_doubt_in_question(tree, puzzle.start, puzzle.path, puzzle.truth, question.watched)
 }
 
 fn read_reply(choices: [Choice], edit input: io.Reader) -> Reply {

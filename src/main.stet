@@ -52,7 +52,7 @@ fn drill(take tree: Tree, options: Drill) {
 
 fn describe(tree: Tree) {
   // An instructor isn't promised a question that a drill would have to pass over.
-  claim before reports.survey(_, pool) {
+  claim before reports.survey(_, pool, _) {
     every puzzle in pool {
       disk.find_doubt(start: puzzle.start, path: puzzle.path, answer: puzzle.truth) returned none
     }
@@ -61,11 +61,12 @@ fn describe(tree: Tree) {
   var rng = random.new(0)  // The same tree always gets the same report.
   var confirmed = List<Puzzle>()
   for puzzle in candidates.find_puzzles(tree, edit rng) {
-    doubt = disk.find_doubt(tree, puzzle.start, puzzle.path, puzzle.truth, puzzle.files(tree))
+    watched = puzzle.files(tree)
+    doubt = disk.find_doubt_in_question(tree, puzzle.start, puzzle.path, puzzle.truth, watched)
     if doubt is none { confirmed.push(puzzle) }
   }
 
-  io.write_stdout(reports.survey(tree, confirmed))
+  io.write_stdout(reports.survey(tree, confirmed, disk.find_shut_files(tree)))
 }
 
 fn explain(tree: Tree, from: Str, path: Str) {

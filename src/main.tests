@@ -176,6 +176,19 @@ test "an answer that can't be confirmed is withdrawn, and isn't scored" with sce
   })
 }
 
+test "an answer that no longer opens is withdrawn, though nothing seems to have changed"
+    with scenarios {
+  with_tree(() => {
+    student = start_command("drill /t -n 1 --seed 1")
+    wait_for_prompt(student, 1)
+    Disk.open.answer_next(:failed(:denied))
+    student.type_text("a\nq\n")
+    expect student.wait_for_exit(1m) == 0
+    expect student.stdout().contains("since the answer couldn't be confirmed (access is denied).")
+    expect student.stdout().ends_with("You got 0 of 0 right. 1 question was withdrawn.\n")
+  })
+}
+
 // Each question's working folder and path, in the order that they were asked.
 fn questions_in(transcript: Str) -> List<Text> {
   transcript.split_text("Your working folder is ").list()[1..].map(rest => rest.cut_text("\n\n").0)

@@ -1,13 +1,17 @@
 // What the instructor's commands print.
+import system { FsError }
 import unicode
 import ./mistakes { Mistake }
+import ./places { Place }
 import ./puzzles { Puzzle }
 import ./quoting { quoted }
 import ./routes { Answer, Step }
 import ./trees { Tree }
 import ./wording
 
-pub fn survey(tree: Tree, pool: [Puzzle]) -> Text { "{contents(tree)}\n{coverage(pool)}" }
+pub fn survey(tree: Tree, pool: [Puzzle], shut: Map<Place, FsError>) -> Text {
+  "{contents(tree)}{shut_files(shut)}\n{coverage(pool)}"
+}
 
 fn coverage(pool: [Puzzle]) -> Text {
   var rows: List<List<Text>> = [["Mistake", "Questions", "That single it out"]], advice = ""
@@ -36,6 +40,21 @@ fn contents(tree: Tree) -> Text {
   var text = "{quoted(tree.top)} holds {folders.with_noun("folder", "folders")}, "
   text += "{files.with_noun("file", "files")} and {links.with_noun("link", "links")}.\n"
   for place, reason in tree.unread { text += "Couldn't read {quoted(place)}: {reason}.\n" }
+  text
+}
+
+fn shut_files(shut: Map<Place, FsError>) -> Text {
+  var text = ""
+  for file in shut.entry_list().sorted_by(file => system.raw_name_bytes(file.key)) {
+    reason: Text = match file.value {
+      :denied => "permission denied"
+      :not_file => "not a regular file"
+      else => "{file.value}"
+    }
+
+    text += "No question ends at {quoted(file.key)}: {reason}.\n"
+  }
+
   text
 }
 

@@ -23,3 +23,18 @@ test "each mistake's row counts the questions that reveal it, and those that sin
 
     """
 }
+
+test "shut files are quoted, and in the order of their paths' bytes" {
+  shut: Map<Place, FsError> = Map.of_pairs([
+    ("/t/\u{e9}", :denied),
+    ("/t/{system.decode_file_name([0x80])}", :not_file),
+    ("/t/a/b", :not_file),
+    ("/t/a-b", :missing),
+  ])
+  expect shut_files(shut).lines() == [
+    "No question ends at /t/a-b: no such file or folder.",
+    "No question ends at /t/a/b: not a regular file.",
+    `No question ends at $'/t/\x80': not a regular file.`,
+    "No question ends at '/t/\u{e9}': permission denied.",
+  ]
+}

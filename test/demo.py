@@ -4,6 +4,7 @@ import os
 import stat
 import subprocess
 
+import kernel
 from sessions import expert, output_of, play, skeptic
 from user import obey_modes, restrict
 
@@ -37,8 +38,15 @@ def check_drills(top, count):
 
 
 def check_explanation(top):
-    explanation = output_of("explain", top, "srv/releases/readme")
-    assert f"That leads to the file {top}/srv/releases/notes\n" in explanation, explanation
+    ends = {
+        "srv/releases/readme": "srv/notes",
+        "srv/current/../notes": "srv/releases/notes",
+        "srv/current/config": "etc/app.conf",
+    }
+    for path, end in ends.items():
+        assert kernel.reach(f"{top}/{path}") == f"{top}/{end}"
+        explanation = output_of("explain", top, path)
+        assert f"That leads to the file {top}/{end}\n" in explanation, explanation
 
 
 def test_an_untouched_tree():
