@@ -69,6 +69,14 @@ pub fn find_doubt_in_question(
 
 // Returns the tree's files that can't be a right answer, each with the reason.
 pub fn find_shut_files(tree: Tree) -> Map<Place, FsError> {
+  claim every place, entry in tree.entries {
+    if entry.kind is :file { result.has(place) or refusal_to_open(place) returned none }
+  }
+
+  claim every place, reason in result {
+    any refusal_to_open(tried) returned given { tried == place and given == reason }
+  }
+
   var shut = Map<Place, FsError>()
   for place, entry in tree.entries {
     if entry.kind is :file and refusal_to_open(place) is some(reason) { shut[place] = reason }
@@ -79,7 +87,15 @@ pub fn find_shut_files(tree: Tree) -> Map<Place, FsError> {
 
 // Returns none if this user can open the place for reading, and it's a regular file or a folder.
 // Anything else is :not_file, and isn't opened.
-fn refusal_to_open(place: Str) -> FsError? {
+pub fn refusal_to_open(place: Str) -> FsError? {
+  claim if result is none {
+    file_details.open_regular_file returned _
+      or (file_details.open_regular_file failed io.Error { reason: :is_folder, .. }
+        and (FileInfo.check_access(access: :read) returned :done or io.list_names returned _))
+  }
+
+  claim before path_of(spelled) { spelled == place }
+
   _ = file_details.open_regular_file(path_of(place)) catch e {
     return if e.reason is :is_folder { refusal_to_list(place) } else { e.reason }
   }

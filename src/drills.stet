@@ -111,6 +111,10 @@ fn Drill.next_question(edit self) -> Question? {
 
   claim before planning.pick(_, history, _) { history == old @history }
   claim if succeeds and result is some(question) { question.puzzle.is_about(@tree) }
+  claim if succeeds and result is some(question) and question.puzzle.truth is :place(place) {
+    last disk.refusal_to_open(place) returned none
+  }
+
   claim every asked in old @used { @used.has(asked) }
   claim if succeeds and result is some(question) {
     not (old @used).has((question.puzzle.start, question.puzzle.path))
@@ -162,6 +166,7 @@ fn take_answer(tree: Tree, question: Question, edit input: io.Reader) -> Outcome
   // The disk is checked after the student's one reply, and never while they're still thinking.
   claim before disk.find_doubt(_, _, _, _, _) { read_reply returned _ }
   claim read_reply.calls.size == 1
+  claim before disk.refusal_to_open(_) { read_reply returned _ }
   claim before read_reply(choices, _) { choices == question.choices }
   claim before disk.find_doubt(surveyed, _, _, _, _) { identical(surveyed, tree) }
 
@@ -177,6 +182,11 @@ fn take_answer(tree: Tree, question: Question, edit input: io.Reader) -> Outcome
         answer: question.puzzle.truth,
         watched: question.watched,
       ) returned none
+  }
+
+  // Nobody is told that Linux gives them a place that it won't let them open.
+  claim if succeeds and result is :confirmed(response) and response.puzzle.truth is :place(place) {
+    last disk.refusal_to_open(place) returned none
   }
 
   :choose(choice) = read_reply(question.choices, edit input) else return :stopped

@@ -1,7 +1,9 @@
 import cli
+import file_details
 import io
 import random
 import system
+import unix { FileInfo }
 import ./candidates
 import ./disk
 import ./drills
@@ -14,6 +16,22 @@ import ./wording
 
 // Nothing on disk is ever changed.
 claim never uses files except [files.read]
+
+// Apart from standard input, nothing is read from a pipe or a device, or waits for one to open.
+claim never uses files except [
+  file_details.link_target,
+  file_details.metadata,
+  file_details.open_regular_file,
+  io.list_names,
+  io.real_path,
+  io.stdin,
+  io.Reader.read_line,
+  FileInfo.check_access,
+  FileInfo.forget_causes,
+  FileInfo.id_of,
+  FileInfo.open_parent,
+  FileInfo.take_cause,
+]
 
 // Sets questions about the paths and links in a practice tree.
 type Command =
@@ -55,6 +73,12 @@ fn describe(tree: Tree) {
   claim before reports.survey(_, pool, _) {
     every puzzle in pool {
       disk.find_doubt(start: puzzle.start, path: puzzle.path, answer: puzzle.truth) returned none
+    }
+  }
+
+  claim before reports.survey(_, pool, _) {
+    every puzzle in pool {
+      if puzzle.truth is :place(place) { disk.refusal_to_open(place) returned none }
     }
   }
 
