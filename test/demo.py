@@ -19,6 +19,19 @@ stopping at a link that ends the path                        76                 
 following only the first link of a chain                     10                  10
 letting .. or a final slash follow a file                   551                 182
 """
+TABLE_WITHOUT_ABSOLUTE_LINKS = """\
+Mistake                                               Questions  That single it out
+canceling .. against the name before it                     569                 231
+reading a link's target from the working folder             207                 147
+counting the link itself as a folder to climb out of         76                  51
+reading an absolute target as a relative one                  0                   0
+stopping at a link that ends the path                        55                  55
+following only the first link of a chain                      9                   9
+letting .. or a final slash follow a file                   444                 133
+
+To test the rest, add:
+  a link with an absolute target inside the tree
+"""
 
 
 def demo_tree(name):
@@ -74,6 +87,33 @@ def test_an_untouched_tree():
     ], asked
 
 
+def test_links_that_come_back_from_outside():
+    outside = os.path.realpath("machine")
+    os.makedirs(f"{outside}/var/home")
+    os.symlink("var/home", f"{outside}/home")
+    top = demo_tree(f"{outside}/var/home/t")
+    links = {"home/ana/stable": "srv/releases/v1", "srv/releases/v2/config": "etc/app.conf"}
+
+    def link_by_way_of(folder):
+        for link, place in links.items():
+            os.remove(f"{top}/{link}")
+            os.symlink(f"{folder}/{place}", f"{top}/{link}")
+
+    link_by_way_of(f"{outside}/home/t")
+    assert output_of("survey", top).split("\n\n", 1)[1] == TABLE_WITHOUT_ABSOLUTE_LINKS
+    advice = "Link straight there to get questions on it."
+    assert remarks(top) == [
+        f"{top}/{link} leaves the tree and comes back to {top}/{place}. {advice}"
+        for link, place in links.items()
+    ], remarks(top)
+
+    link_by_way_of(top)
+    assert output_of("survey", top).endswith(f" links.\n\n{TABLE}")
+    os.symlink("/dev/null", f"{top}/null")
+    os.symlink(f"{outside}/home/t/nothing", f"{top}/broken")
+    assert remarks(top) == [], remarks(top)
+
+
 def test_a_pipe_and_a_socket():
     top = demo_tree("special")
     for place, kind in [("etc/app.conf", stat.S_IFIFO), ("srv/releases/notes", stat.S_IFSOCK)]:
@@ -110,6 +150,7 @@ def test_a_folder_that_cant_be_read():
 
 
 test_an_untouched_tree()
+test_links_that_come_back_from_outside()
 test_a_pipe_and_a_socket()  # Not even root can read these as files.
 obey_modes()
 test_private_files()
