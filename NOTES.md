@@ -10,10 +10,6 @@
   folder's ACL alone doesn't, unless it stops the path. Nor does a change that's undone before the
   reply and leaves no trace, such as a name that's added and removed. Catching those would take a
   watch on each folder while the student thinks.
-- **Is a link inside the tree if its absolute target goes through a link above the top?** That
-  happens where /home is itself a link. It counts as leaving the tree, so it gets no questions, and
-  `survey` may ask for an absolute link though there is one. The alternative is to survey that way
-  in.
 - **Are two choices the same if they only look alike?** A Latin o and a Cyrillic one make different
   names, and both are shown as they are. The alternative is to escape every name that isn't ASCII.
 - **What if two mistakes predict the same answer?** Both are named as possible, and the next
@@ -31,6 +27,7 @@
 8. No question comes up twice in a drill, even if it was withdrawn.
 9. If a verdict says that Linux gives me a file or folder, I could really open it after I replied.
 10. No pipe or device in the tree can make a command hang.
+11. `survey` names every link that leaves the tree and comes back, with the place that Linux reaches.
 
 ## Other rules
 - A question asks what opening a path gives, which is the kernel's reading. A shell's `cd` cancels
@@ -46,6 +43,12 @@
 - `survey` has a "No question ends at" line for each file that can't be a right answer. A pipe,
   socket or device is "not a regular file" whatever its mode. If a file won't open for another reason
   than permission, the line gives that reason. An unreadable folder has only its "Couldn't read".
+- A link that leaves the tree and comes back, as through a /home that's itself a link, gets no
+  questions. `survey` names it even if it passes through an unreadable folder, or ends at a place
+  that won't open. A link that ends outside or in an error gets no line. Nor does one that's itself in
+  a folder which couldn't be read, since it can't be found.
+- In `survey`, the "Couldn't read" lines come first, then those for files, and then those for links.
+  Each of the last two groups is in byte order of its lines' first paths, before they're quoted.
 - A question has four choices, or more if its readings give more answers.
 - A question that can't be confirmed before it's shown is passed over silently. One that can't be
   confirmed after the reply is withdrawn and replaced. After a change, the tree is surveyed again,

@@ -114,6 +114,48 @@ fn refusal_to_list(folder: Str) -> FsError? {
   none
 }
 
+// Returns the links whose routes leave the tree and come back, each with the place that it reaches.
+pub fn find_detours(tree: Tree) -> Map<Place, Place> {
+  claim every link, end in result {
+    places.is_within(end, tree.top)
+      and leaves_tree(link: link) returned true
+      and any kernel_answer(_, path) returned given { path == link and given == :place(end) }
+  }
+
+  // No link is left out unless it stays inside, or Linux doesn't bring it back.
+  claim every link, entry in tree.entries {
+    if entry.kind is :link(_) and not result.has(link) {
+      leaves_tree(link: link) returned false
+        or kernel_answer(path: link) failed _
+        or any kernel_answer(_, path) returned given {
+          path == link and not (given is :place(end) and places.is_within(end, tree.top))
+        }
+    }
+  }
+
+  var detours = Map<Place, Place>(), known = copy tree
+  for link, entry in tree.entries {
+    if entry.kind is not :link(_) or not leaves_tree(edit known, link) { continue }
+    answer = kernel_answer(tree.top, link) catch _ { continue }  // It ends in some other error.
+    if answer is :place(end) and places.is_within(end, tree.top) { detours[link] = end }
+  }
+
+  detours
+}
+
+// Whether a link's route needs a name outside the tree, other than the folders above its top.
+// A folder that can't be listed may still be passed through, and may hold a link that leaves. So
+// the names that the route needs there are looked up, and added to what's known.
+fn leaves_tree(edit known: Tree, link: Str) -> Bool {
+  while routes.resolve(known, known.top, link).unsurveyed is some(place) {
+    if not places.is_within(place, known.top) { return true }
+    found = entry_at(place) catch _ { return false }  // Linux can't get past it either.
+    known.entries[place] = found else return false
+  }
+
+  false
+}
+
 // Checks that the kernel gives this answer for the path right now, and that each watched place is
 // still as it was surveyed. Returns none if all is well.
 pub fn find_doubt(tree: Tree, start: Str, path: Str, answer: Answer, watched: [Place]) -> Doubt? {

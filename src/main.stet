@@ -70,13 +70,13 @@ fn drill(take tree: Tree, options: Drill) {
 
 fn describe(tree: Tree) {
   // An instructor isn't promised a question that a drill would have to pass over.
-  claim before reports.survey(_, pool, _) {
+  claim before reports.survey(_, pool, _, _) {
     every puzzle in pool {
       disk.find_doubt(start: puzzle.start, path: puzzle.path, answer: puzzle.truth) returned none
     }
   }
 
-  claim before reports.survey(_, pool, _) {
+  claim before reports.survey(_, pool, _, _) {
     every puzzle in pool {
       if puzzle.truth is :place(place) { disk.refusal_to_open(place) returned none }
     }
@@ -90,7 +90,8 @@ fn describe(tree: Tree) {
     if doubt is none { confirmed.push(puzzle) }
   }
 
-  io.write_stdout(reports.survey(tree, confirmed, disk.find_shut_files(tree)))
+  shut = disk.find_shut_files(tree)
+  io.write_stdout(reports.survey(tree, confirmed, shut, disk.find_detours(tree)))
 }
 
 fn explain(tree: Tree, from: Str, path: Str) {

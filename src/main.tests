@@ -46,6 +46,34 @@ test "survey doesn't count questions that Linux wouldn't confirm" with scenarios
   })
 }
 
+test "survey names unread parts, then shut files, then links that leave and come back"
+    with scenarios {
+  with_tree(() => {
+    put_link("/way", "t")
+    put_link("/t/home/a b", "/way/srv/app/run")
+    put_link("/t/home-", "../way")
+    put_link("/t/home/inside", "../../t/srv/app/run")
+
+    // Only a look into the folder that can't be listed shows that this one leaves.
+    put_link("/t/home/far", "../srv/app/hidden")
+    put_link("/t/srv/app/hidden", "/way/home/notes")
+    file_details.chmod("/t/srv/app", 0o111)
+    file_details.chmod("/t/srv/notes", 0o000)
+
+    report = run_command("survey /t")
+    advice = "Link straight there to get questions on it."
+    expect report.exit_code == 0
+      and report.stdout.lines()[1..7] == [
+        "Couldn't read /t/srv/app: access is denied.",
+        "No question ends at /t/srv/notes: permission denied.",
+        "/t/home- leaves the tree and comes back to /t. {advice}",
+        "'/t/home/a b' leaves the tree and comes back to /t/srv/app/run. {advice}",
+        "/t/home/far leaves the tree and comes back to /t/home/notes. {advice}",
+        "",
+      ]
+  })
+}
+
 test "the tree has to be a folder" with scenarios {
   with_tree(() => {
     expect run_command("survey /none")

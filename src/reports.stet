@@ -9,8 +9,13 @@ import ./routes { Answer, Step }
 import ./trees { Tree }
 import ./wording
 
-pub fn survey(tree: Tree, pool: [Puzzle], shut: Map<Place, FsError>) -> Text {
-  "{contents(tree)}{shut_files(shut)}\n{coverage(pool)}"
+pub fn survey(
+  tree: Tree,
+  pool: [Puzzle],
+  shut: Map<Place, FsError>,
+  detours: Map<Place, Place>,
+) -> Text {
+  "{contents(tree)}{shut_files(shut)}{detour_advice(detours)}\n{coverage(pool)}"
 }
 
 fn coverage(pool: [Puzzle]) -> Text {
@@ -45,7 +50,7 @@ fn contents(tree: Tree) -> Text {
 
 fn shut_files(shut: Map<Place, FsError>) -> Text {
   var text = ""
-  for file in shut.entry_list().sorted_by(file => system.raw_name_bytes(file.key)) {
+  for file in in_byte_order(shut) {
     reason: Text = match file.value {
       :denied => "permission denied"
       :not_file => "not a regular file"
@@ -56,6 +61,21 @@ fn shut_files(shut: Map<Place, FsError>) -> Text {
   }
 
   text
+}
+
+fn detour_advice(detours: Map<Place, Place>) -> Text {
+  var text = ""
+  for link in in_byte_order(detours) {
+    text += "{quoted(link.key)} leaves the tree and comes back to {quoted(link.value)}. "
+    text += "Link straight there to get questions on it.\n"
+  }
+
+  text
+}
+
+// A place's text would sort differently, if it has bytes that aren't UTF-8.
+fn in_byte_order<T: Copy>(by_place: Map<Place, T>) -> List<MapEntry<Place, T>> {
+  by_place.entry_list().sorted_by(entry => system.raw_name_bytes(entry.key))
 }
 
 // Shows a path's true route and answer, and then each mistake that would lead somewhere else.

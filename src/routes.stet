@@ -29,7 +29,8 @@ pub type Move =
 pub data Step { depth: Size, word: Text, move: Move, place: Place }
 
 // There's no answer if the path leaves the tree, or needs a part that couldn't be surveyed.
-pub data Route { steps: List<Step>, answer: Answer? }
+// `unsurveyed` is the place that it had to stop at, if the survey says nothing about that.
+pub data Route { steps: List<Step>, answer: Answer?, unsurveyed: Place? = none }
 
 // Every place that a route depends on, whether or not anything was there.
 pub fn Route.visited(self) -> List<Place> { @steps.map(step => step.place) }
@@ -38,7 +39,7 @@ pub fn Route.visited(self) -> List<Place> { @steps.map(step => step.place) }
 pub fn resolve(tree: Tree, start: Str, path: Str, mistake: Mistake? = none) -> Route {
   var walk = Walk { mistake, start, at: start }
   walk.read_path(tree, path, is_last: true) catch stop {
-    return Route { steps: walk.steps, answer: stop.answer }
+    return Route { steps: walk.steps, answer: stop.answer, unsurveyed: stop.unsurveyed }
   }
 
   is_inside = places.is_within(walk.at, tree.top)
@@ -55,7 +56,7 @@ type Walk {
 }
 
 // Ends a walk before the end of its path.
-type Stop { answer: Answer? }
+type Stop { answer: Answer?, unsurveyed: Place? = none }
 
 // `is_last` says that nothing comes after this, in the whole path or in any link that led here.
 fn Walk.read_path(edit self, tree: Tree, path: Str, is_last: Bool) {
@@ -117,7 +118,7 @@ fn Walk.look_up(edit self, tree: Tree, name: Str, is_last: Bool) {
     fail Stop { answer: :missing }
   }
 
-  entry = tree.entries.get(place) else fail Stop { answer: none }
+  entry = tree.entries.get(place) else fail Stop { answer: none, unsurveyed: place }
   match entry.kind {
     :folder => @go(name, :enter, place)
     :file => @go(name, :find_file, place)
