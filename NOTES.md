@@ -1,20 +1,13 @@
 # Notes
 
 ## Open questions about the spec
-- **Which mistakes are "common"?** The spec names one. Six more were chosen here, and README.md
-  lists all seven. An instructor should check them against what the class really gets wrong.
-- **What are a question's "files", and when have they "changed"?** Taken widely: every name that the
-  question shows or that any reading of its path looks up, even one that wasn't there. Editing such
-  a file counts, though it can't alter the answer. A new, unrelated name beside it doesn't.
-  Replacing a folder on the way counts, and so does changing its mode, owner or group. A change to a
-  folder's ACL alone doesn't, unless it stops the path. Nor does a change that's undone before the
-  reply and leaves no trace, such as a name that's added and removed. Catching those would take a
-  watch on each folder while the student thinks.
-- **Are two choices the same if they only look alike?** A Latin o and a Cyrillic one make different
-  names, and both are shown as they are. The alternative is to escape every name that isn't ASCII.
-- **What if two mistakes predict the same answer?** Both are named as possible, and the next
-  question tells them apart if the tree allows it.
-- **Should a student's results be kept?** The spec doesn't say so, and nothing is saved.
+- **Where should the demo's `srv/releases/readme` lead?** The owner's case 2 for private files says
+  `srv/releases/notes`. It's a link to `../notes`, so Linux reaches `srv/notes`, and `explain` says
+  that. The case's answer is where counting the link as a folder leads.
+- **Should links to files that won't open be sampled apart from the rest?** They aren't. So a few
+  links to readable files can be missed among very many of the same sort to private ones, and
+  `survey` may then ask for a link that's there. The alternative is to open every link's end each
+  time that a drill surveys the tree.
 
 ## Rules that must always hold
 1. I'm graded only on an answer that the real file system confirmed after I replied.
@@ -30,6 +23,17 @@
 11. `survey` names every link that leaves the tree and comes back, with the place that Linux reaches.
 
 ## Other rules
+- The common mistakes are the seven in README.md's table, and no others.
+- A question's files are every name that it shows or that any reading of its path looks up, even one
+  that wasn't there. Editing such a file is a change, though it can't alter the answer. So is
+  replacing a folder on the way, or changing its mode, owner or group. A new, unrelated name beside
+  one isn't. Nor is a change to a folder's ACL alone, unless it stops the path or the opening of the
+  answer, or one that's undone before the reply and leaves no trace.
+- Names that only look alike, such as a Latin o and a Cyrillic one, are different choices, and both
+  are shown as they are.
+- If two mistakes predict the student's answer, both are named as possible, and the next question
+  tells them apart if the tree allows it.
+- A student's results aren't saved.
 - A question asks what opening a path gives, which is the kernel's reading. A shell's `cd` cancels
   `..` by itself unless it's given `-P`, so it's no way to check an answer. `realpath -e` is.
 - An error is one answer, whichever name caused it, since that's all that the kernel reports.
@@ -41,12 +45,12 @@
   isn't opened to find out. Other places may be wrong choices, but "Permission denied" is no choice.
   `explain` says where a path leads, whether or not that can be opened.
 - `survey` has a "No question ends at" line for each file that can't be a right answer. A pipe,
-  socket or device is "not a regular file" whatever its mode. If a file won't open for another reason
-  than permission, the line gives that reason. An unreadable folder has only its "Couldn't read".
+  socket or device is "not a regular file" whatever its mode. If a file won't open for some other
+  reason, the line gives that. An unreadable folder has only its "Couldn't read" line.
 - A link that leaves the tree and comes back, as through a /home that's itself a link, gets no
   questions. `survey` names it even if it passes through an unreadable folder, or ends at a place
-  that won't open. A link that ends outside or in an error gets no line. Nor does one that's itself in
-  a folder which couldn't be read, since it can't be found.
+  that won't open. A link that ends outside or in an error gets no line. Nor does one that's itself
+  in a folder which couldn't be read, since it can't be found.
 - In `survey`, the "Couldn't read" lines come first, then those for files, and then those for links.
   Each of the last two groups is in byte order of its lines' first paths, before they're quoted.
 - A question has four choices, or more if its readings give more answers.

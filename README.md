@@ -23,6 +23,16 @@ to confirm the mistake, tell it from another, or look for a new one.
     By canceling .. against the name before it:
       the file …/srv/notes
 
+A question's right answer is an error, or a regular file or a folder that you may open for reading.
+So run `survey` as a student would. It names the files that no question can end at, and the links
+that get no questions because they leave the tree and come back, as they do through a linked /home:
+
+    No question ends at …/etc/app.conf: permission denied.
+    …/home/ana/stable leaves the tree and comes back to …/srv/releases/v1. Link straight there to get questions on it.
+
+Absurdly deep trees are slow. A survey takes about 4 seconds at 300 nested folders, and thousands of
+them, or dozens of chained links with very long targets, can take minutes.
+
 The exit code is 0 whatever the score, 1 if no question could be set or the path can't be explained,
 and 2 for a wrong command line, a tree that can't be read, or input or output that fails.
 
@@ -44,6 +54,14 @@ Proved, with where each proof stops:
   covers whether it exists, its kind, inode, device, mode, owner and group, and its time of last
   change, or for a folder its time of creation. Spelling the paths for the system calls, reading a
   link's target and a time of creation, and recognizing "too many links" are only tested.
+- A question whose answer is a place is asked, or counted by `survey`, only after that place was
+  found to open. A verdict on it is given only after that was found again, after the reply. That
+  means that it opened as a regular file, or that it's a folder which Linux says this user may read.
+- Each file that the survey found is either among those that no question ends at, with the reason
+  that trying it gave, or it opened. The wording and order of those lines are only tested.
+- Each link that the survey found, and whose route was found to leave the tree, is listed if Linux
+  brings it back, with the place that Linux gave. No other link is. Finding whether a route leaves,
+  and the wording and order of those lines, are only tested.
 - A question watches its working folder, the place of every step that the resolver takes in any
   reading, and the folders above those. Finding the folder above a place is only tested.
 - `explain` shows an answer and a route only after such a check of that answer and that route's
@@ -70,6 +88,9 @@ Proved, with where each proof stops:
   that. That different answers never have the same words is only tested.
 - No drill asks about the same path from the same working folder twice, even after a new survey.
 - The program changes no file, though Linux may update access times. The compiler checks this one.
+- The program reaches the tree only by a list of calls in src/main.stet, none of which reads a
+  file's contents. The compiler checks this too. That none of them opens a pipe or waits for one is
+  only tested.
 
 The proofs stop at the values and text that are handed to the code that prints. They don't say that
 any question is found, or that the program never panics. No rule rests on an assertion at run time.
@@ -83,17 +104,24 @@ Only tested, by the scripts in test/, in random trees on the real disk:
   otherwise graded. It changes owners and groups only when it's run as root. It also checks that
   names which keep changing cost a student two questions at most, while there are others to ask.
   This script and drills.py need a file system that keeps times of creation.
+- access.py gives files and folders drawn modes, and puts pipes, sockets and devices in files'
+  places. It opens every right answer of whole drills, and compares the survey's lines and counts.
+  Devices, and a folder that an ACL shuts while a question is open, are tried only when it's run as
+  root, and the latter needs a file system with ACLs.
+- detours.py compares the links that `survey` names with the kernel's own steps.
+
+Those two, and demo.py, which tries the demo's tree, give up root's right to ignore modes.
 
 Also only tested:
 - The choice of questions. On a tree with every sort of link, simulated students with one mistake
   are diagnosed in 10 questions, and those with two in 24.
 - That extra slashes or a leading `./`, in a path or a target, change no reading's answer.
-- The survey and its report, and the quoting of odd names. Unreadable folders are tried only on a
-  fake disk.
+- The survey and its report, and the quoting of odd names.
 
 The check is a series of system calls and takes no lock, so it can miss a change that's made in the
 instant between it and the verdict. It compares what it sees with the survey, so it also misses a
 change that leaves those details as they were, such as a name that's added and removed again, or a
 folder that's moved away and back. Before Linux 5.8, or on a file system that keeps no time of
 creation, it misses a folder that's made again with the same inode number. Those can't alter the
-answer.
+answer. A file's kind is checked just before it's opened, so a pipe or a device that takes its place
+in that instant is opened, without waiting, and then refused.
