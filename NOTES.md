@@ -20,7 +20,8 @@
 8. No question comes up twice in a drill, even if it was withdrawn.
 9. If a verdict says that Linux gives me a file or folder, I could really open it after I replied.
 10. No pipe or device in the tree can make a command hang.
-11. `survey` names every link that leaves the tree and comes back, with the place that Linux reaches.
+11. `survey` names every link that leaves the tree and comes back, with the place that Linux
+    reaches.
 
 ## Other rules
 - The common mistakes are the seven in README.md's table, and no others.

@@ -88,9 +88,8 @@ Proved, with where each proof stops:
   that. That different answers never have the same words is only tested.
 - No drill asks about the same path from the same working folder twice, even after a new survey.
 - The program changes no file, though Linux may update access times. The compiler checks this one.
-- The program reaches the tree only by a list of calls in src/main.stet, none of which reads a
-  file's contents. The compiler checks this too. That none of them opens a pipe or waits for one is
-  only tested.
+- The program reaches files only by the calls that src/main.stet lists, and a plain open isn't one.
+  The compiler checks this too. That none of them opens a pipe or waits for one is only tested.
 
 The proofs stop at the values and text that are handed to the code that prints. They don't say that
 any question is found, or that the program never panics. No rule rests on an assertion at run time.

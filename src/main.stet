@@ -17,7 +17,8 @@ import ./wording
 // Nothing on disk is ever changed.
 claim never uses files except [files.read]
 
-// Apart from standard input, nothing is read from a pipe or a device, or waits for one to open.
+// A pipe or a device in the tree mustn't be opened or waited for, so a plain open isn't among
+// these. The Reader is for the student's replies.
 claim never uses files except [
   file_details.link_target,
   file_details.metadata,
