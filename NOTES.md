@@ -1,13 +1,14 @@
 # Notes
 
 ## Open questions about the spec
-- **Where should the demo's `srv/releases/readme` lead?** The owner's case 2 for private files says
-  `srv/releases/notes`. It's a link to `../notes`, so Linux reaches `srv/notes`, and `explain` says
-  that. The case's answer is where counting the link as a folder leads.
-- **Should links to files that won't open be sampled apart from the rest?** They aren't. So a few
-  links to readable files can be missed among very many of the same sort to private ones, and
-  `survey` may then ask for a link that's there. The alternative is to open every link's end each
-  time that a drill surveys the tree.
+- **When is a mistake "left untested"?** A saved question has already tested its mistakes once, so
+  this is taken to be about today's drill. If no new question could show a mistake, a saved one may:
+  once in a drill, or as often as the drill follows that mistake up. Otherwise a student who had
+  used up a mistake's questions could never be found to have corrected it.
+- **Is a record in the tree if a link there only leads out to it?** It's taken not to be, since
+  writing it changes nothing in the tree. So `T/out/ana` is accepted if `out` leads outside T.
+- **May a record have a second hard link, if part of the tree can't be read?** It's refused, since
+  that link might be in the unread part.
 
 ## Rules that must always hold
 1. I'm graded only on an answer that the real file system confirmed after I replied.
@@ -22,6 +23,10 @@
 10. No pipe or device in the tree can make a command hang.
 11. `survey` names every link that leaves the tree and comes back, with the place that Linux
     reaches.
+12. However a drill ends, my record holds every answer whose verdict I saw, once each and in order,
+    and no withdrawn question.
+13. `report` says of a student just what their own summary would.
+14. Nothing but the record is ever written, and never in the practice tree.
 
 ## Other rules
 - The common mistakes are the seven in README.md's table, and no others.
@@ -33,8 +38,7 @@
 - Names that only look alike, such as a Latin o and a Cyrillic one, are different choices, and both
   are shown as they are.
 - If two mistakes predict the student's answer, both are named as possible, and the next question
-  tells them apart if the tree allows it.
-- A student's results aren't saved.
+  tells them apart if the tree allows it. A saved question isn't asked again just for that.
 - A question asks what opening a path gives, which is the kernel's reading. A shell's `cd` cancels
   `..` by itself unless it's given `-P`, so it's no way to check an answer. `realpath -e` is.
 - An error is one answer, whichever name caused it, since that's all that the kernel reports.
@@ -59,7 +63,7 @@
   confirmed after the reply is withdrawn and replaced. After a change, the tree is surveyed again,
   but only once in the search for one question.
 - If two surveys running find that a name has changed, as a log's would, its questions come after
-  all the others until the next survey.
+  all the others until the next survey, apart from saved ones that there's no reason to repeat.
 - If the tree is removed during a drill, or a link takes the place of its top or of a folder above
   that, the drill prints its summary and exits with 2.
 - Questions are built around a sample of each sort of link, so a very long drill can run out.
@@ -72,3 +76,20 @@
   once one of them has been singled out.
 - After two questions running on a likely mistake, the drill takes a turn on something else.
 - Names are shown as bash would need them typed. Pipes, sockets and devices are called files.
+- With `--record`, each graded answer is saved before its verdict. If that fails, the answer gets no
+  verdict and doesn't count, and the drill prints its summary and exits with 2. It also fails if the
+  record has been removed, moved, replaced, cut, added to or linked into the tree during the drill.
+- A drill that's killed between saving an answer and showing its verdict keeps that answer. Half an
+  answer at a record's end is ignored, and the next save cuts it off. A file with any other line
+  that can't be understood isn't a record.
+- A record is refused, before anything is printed, created or altered, if it is or would be in the
+  tree, isn't a regular file, isn't a record, can't be read and written, or is in use by another
+  drill. A missing one is created, even through a link or if no question follows, but not its folder.
+- The choice of questions and the findings take the saved answers and then today's as one long
+  drill, across trees. A saved answer keeps the meaning that it had when it was graded. `-n` and
+  "You got" count today's alone.
+- A saved question is asked again only to test a mistake that no new one can, or if no new one is
+  left. A question is a working folder and a path, so those of a moved or copied tree are new. Only
+  this drill's sample is searched for new ones.
+- `report` lists a record once, under the first of its names. It prints the table even if every file
+  was skipped. Its commands are for bash, and end with `-- PATH` if PATH begins with a dash.

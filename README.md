@@ -30,6 +30,10 @@ that get no questions because they leave the tree and come back, as they do thro
     No question ends at …/etc/app.conf: permission denied.
     …/home/ana/stable leaves the tree and comes back to …/srv/releases/v1. Link straight there to get questions on it.
 
+Questions are built around a sample of each sort of link. So a few links to readable files can be
+missed among very many of the same sort to private ones, and `survey` may then ask for a link that's
+already there.
+
 Absurdly deep trees are slow. A survey takes about 4 seconds at 300 nested folders, and thousands of
 them, or dozens of chained links with very long targets, can take minutes.
 
