@@ -1,3 +1,4 @@
+import json { Json }
 import ./mistakes { Mistake }
 import ./places { Place }
 import ./routes { Answer, resolve }
@@ -14,6 +15,8 @@ pub type Puzzle {
 }
   claim not @misreadings.is_empty()
   claim every misreading in @misreadings { misreading.answer != @truth }
+
+pub Puzzle is Json
 
 // Whether a puzzle has this tree's answers: the true one, and that of just those mistakes which
 // lead somewhere else.
