@@ -1,4 +1,5 @@
-// Everything that the program asks of the real file system. It never reads a file's contents.
+// Everything that the program asks of the real file system about the practice tree. It never reads
+// a file's contents.
 import file_details
 import io
 import system { FsError }
@@ -154,6 +155,52 @@ fn leaves_tree(edit known: Tree, link: Str) -> Bool {
   }
 
   false
+}
+
+// How writing to a file could change the tree.
+pub type Overlap = in_tree | may_be_linked
+
+// Returns none if the file that a path names, or would create, is outside the tree by all its
+// names.
+pub fn find_overlap(tree: Tree, path: Str) -> Overlap? {
+  place = destination(path)
+  if places.is_within(place, tree.top) { return :in_tree }
+
+  // A hard link gives the file another name, and a mount can give one to a folder above it.
+  file = file_details.metadata(path_of(path), follow: true)
+  var identities = List<Identity>()
+  if file is some(found) { identities.push(identity_of(found)) }
+  for folder in places.lineage(places.parent(place)) {
+    if file_details.metadata(path_of(folder), follow: false) is some(found) {
+      identities.push(identity_of(found))
+    }
+  }
+
+  for other, entry in tree.entries {
+    if not identities.has(entry.identity) or not tree.holds(other) { continue }
+
+    // A name that has been removed since the survey may have passed its inode number on.
+    if entry_at(other)?.identity == entry.identity { return :in_tree }
+  }
+
+  has_other_names = file is some(found) and found.kind is :file and found.links > 1
+  if has_other_names and not tree.unread.is_empty() { :may_be_linked } else { none }
+}
+
+// Where opening a path to write would arrive. A last link is followed even if it leads to nothing,
+// since the file would be created there.
+fn destination(path: Str) -> Place {
+  var rest: Text = if path.contains("/") { path } else { "./{path}" }
+  for _ in 0..=routes.max_links {
+    (_, some(name)) = rest.cut_last('/') else panic("the path has a slash")
+    if name is "" | "." | ".." { return io.real_path(path_of(rest)) }
+    folder = io.real_path(path_of(rest.trim_suffix(name)))
+    place = places.child(folder, name)
+    some(:link(target)) = entry_at(place)?.kind else return place
+    rest = if target.starts_with("/") { target } else { places.child(folder, target) }
+  }
+
+  fail io.error(path_of(path), :invalid)
 }
 
 // Checks that the kernel gives this answer for the path right now, and that each watched place is

@@ -135,3 +135,65 @@ test "a folder is listed if the system can't say whether it may be read" {
   FileInfo.check_access.answer_next(:unsupported)
   expect refusal_to_open("/t/srv/app") == refusal
 }
+
+fn make_class() {
+  make_tree()
+  Fs.files["/class/ana"] = []
+  put_link("/class/door", "../t/srv/app")
+  put_link("/class/dangling", "/t/new")
+  put_link("/class/chain", "dangling")
+  put_link("/class/ben", "../here/ben")
+  put_link("/t/out", "/class")
+  file_details.make_hard_link("/t/srv/notes", "/class/hard")
+}
+
+test "a file that is or would be in the tree is found, by any route or name" {
+  make_class()
+  path = each(
+    "/t",
+    "/t/new",
+    "../t/srv/notes",
+    "/class/door/./new",
+    "/class/door/../new",
+    "/class/dangling",
+    "/class/chain",
+    "/class/hard",
+    "/t/out/door/",
+  )
+  expect find_overlap(survey("/t"), path) == :in_tree
+}
+
+test "a file outside the tree is no overlap, even if its path passes through" {
+  make_class()
+  path = each("new", "/t2", "/class/ana", "/class/ben", "/t/../new", "/t/out/ana")
+  expect find_overlap(survey("/t"), path) is none
+}
+
+test "a path that can't be followed isn't taken to be outside the tree" {
+  make_class()
+  put_link("/class/loop", "loop")
+  path = each("/class/loop", "/none/../t/new", "/class/ana/new", "/class/dangling/")
+  expect find_overlap(survey("/t"), path) fails io.Error { .. }
+}
+
+test "a hard link may be hidden in a folder that can't be listed" {
+  make_class()
+  file_details.chmod("/t/srv", 0o111)
+  expect find_overlap(survey("/t"), "/class/hard") == :may_be_linked
+  expect find_overlap(survey("/t"), "/class/ana") is none
+}
+
+test "a folder with a second name, as a mount gives it, is known by its identity" {
+  make_class()
+  var tree = survey("/class")
+  tree.top = "/class/."
+  tree.entries["/class/."] = tree.entry("/class")
+  expect find_overlap(tree, "/class/new") == :in_tree
+}
+
+test "a name that has left the tree since the survey doesn't count" {
+  make_class()
+  tree = survey("/t")
+  io.remove("/t/srv/notes")
+  expect find_overlap(tree, "/class/hard") is none
+}
