@@ -5,4 +5,7 @@ limits src/main.stet
   // Under a narrower limit the runtime resolves links itself, and the kernel never sees the path
   // that a student was asked about. Answers have to be confirmed by the kernel.
   may read anything
+  // `$--record` would have the same effect on reads, so main's claims keep writes to the record.
+  may edit anything
+  only src/record_files may use files except files.read
   only src/disk may use system.any_path

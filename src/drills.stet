@@ -8,6 +8,7 @@ import ./places { Place }
 import ./planning
 import ./puzzles { Puzzle }
 import ./questions { Choice, Question }
+import ./record_files { Record }
 import ./screens { Reply }
 import ./trees { Tree }
 import ./wording
@@ -15,7 +16,7 @@ import ./wording
 pub data NoQuestions {}
 
 // Goes on until `count` answers are graded, the student stops, or there's nothing left to ask.
-pub fn run(take tree: Tree, count: Int, take rng: Rng) {
+pub fn run(take tree: Tree, count: Int, take rng: Rng, take record: Record?) {
   // No question comes up twice, however often the tree is surveyed.
   claim before screens.question(_, next, _, _) {
     every screens.question(_, earlier, _, _) returned _ {
@@ -41,8 +42,8 @@ pub fn run(take tree: Tree, count: Int, take rng: Rng) {
   pool = candidates.find_puzzles(tree, edit rng)
   var drill = Drill { tree, pool, rng }
 
-  // A student keeps their results even if the tree is taken away partway through.
-  drill.ask_all(count) catch e {
+  // A student keeps their results even if the tree is taken away partway through, or a save fails.
+  drill.ask_all(count, record) catch e {
     io.write_stdout(screens.summary(drill.history, drill.withdrawn))
     fail e
   }
@@ -67,7 +68,7 @@ type Drill {
   claim every puzzle in @pool { not @used.has((puzzle.start, puzzle.path)) }
   claim puzzles.are_distinct(@pool)
 
-fn Drill.ask_all(edit self, count: Int) {
+fn Drill.ask_all(edit self, count: Int, take record: Record?) {
   claim before screens.verdict(_, response) {
     last take_answer returned outcome and outcome == :confirmed(response)
   }
@@ -92,8 +93,9 @@ fn Drill.ask_all(edit self, count: Int) {
     match take_answer(@tree, question, edit input) {
       :stopped => return
       :confirmed(response) => {
-        io.write_stdout(screens.verdict(@tree, response))
+        if edit record is some(kept) { kept.save(@tree, response) }
         @history.push(response)
+        io.write_stdout(screens.verdict(@tree, response))
       }
       :withdrawn(doubt) => {
         @withdrawn += 1

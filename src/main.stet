@@ -9,23 +9,37 @@ import ./disk
 import ./drills
 import ./places
 import ./puzzles { Puzzle }
+import ./record_files { Record, Unusable }
 import ./reports
 import ./routes
 import ./trees { Tree }
 import ./wording
 
-// Nothing on disk is ever changed.
-claim never uses files except [files.read]
+// Nothing on disk is ever changed but a drill's record.
+claim never uses files except [
+  files.read,
+  io.open_appender,
+  io.Appender.add,
+  io.Appender.cut_to,
+  io.Appender.sync,
+]
 
 // A pipe or a device in the tree mustn't be opened or waited for, so a plain open isn't among
-// these. The Reader is for the student's replies.
+// these. The Reader is for the student's replies, and the Appender and the File are for records.
 claim never uses files except [
   file_details.link_target,
   file_details.metadata,
+  file_details.metadata_of,
   file_details.open_regular_file,
   io.list_names,
+  io.open_appender,
   io.real_path,
   io.stdin,
+  io.Appender.add,
+  io.Appender.cut_to,
+  io.Appender.sync,
+  io.File.read_all,
+  io.File.read_exact,
   io.Reader.read_line,
   FileInfo.check_access,
   FileInfo.forget_causes,
@@ -46,7 +60,8 @@ type Count = Int where it >= 1, "has to be at least 1"
 
 data Drill {
   questions: Count = 10,  // how many answers to grade
-  seed: u64?,             // repeat a drill: the same seed, tree and answers give the same questions
+  seed: u64?,             // repeat a drill, given the same tree, record and answers
+  record: cli.File?,      // one student's record, to go on from and to save each answer in
 }
 
 data Explain {
@@ -54,7 +69,7 @@ data Explain {
 }
 
 Command is cli.Cli
-Drill is cli.Cli { questions as "-n --questions" }
+Drill is cli.Cli { questions as "-n --questions", record as "--record FILE" }
 Explain is cli.Cli { from as "--from FOLDER" }
 
 // The tree was read, but it doesn't allow what was asked for.
@@ -64,7 +79,8 @@ fn survey(folder: cli.File) -> Tree { disk.survey(io.real_path(folder.path())) }
 
 fn drill(take tree: Tree, options: Drill) {
   seed = options.seed else Random.bytes(8).load_le64(0)
-  drills.run(tree, options.questions, random.new(seed)) catch drills.NoQuestions(_) {
+  record = if options.record is some(file) { some(Record.open(tree, file)) } else { none }
+  drills.run(tree, options.questions, random.new(seed), record) catch drills.NoQuestions(_) {
     fail Refusal { message: "no question could be set and confirmed. Try `pathdrill survey`" }
   }
 }
@@ -136,6 +152,7 @@ fn main() -> u8 {
   run(command) catch e {
     return match e {
       Refusal(refusal) => io.report(1, "pathdrill: {system.unquoted_line(refusal.message)}")
+      Unusable(failure) => io.report(2, "pathdrill: {failure}")
       io.Error(failure) => io.report(2, "pathdrill: {failure}")
     }
   }

@@ -1,8 +1,10 @@
 // These tests run the real main on a simulated machine.
 import file_details
 import server/scenarios {
-  CommandResult, HostProcess, becomes_true, main_host, run_command, start_command,
+  CommandResult, HostProcess, becomes_true, main_host, read_file, read_file_bytes, run_command,
+  set_disk_fault, start_command, write_file,
 }
+import ./records
 import ./samples { put_link }
 
 fn with_tree(scene: fn()) {
@@ -283,5 +285,150 @@ test "a drill ends if a link takes the place of the tree or of a folder above it
     expect student.wait_for_exit(1m) == 2
     expect student.stdout().ends_with("You got 0 of 0 right. 1 question was withdrawn.\n")
     expect student.stderr() == "pathdrill: \"{moved}\": it isn't a folder\n"
+  })
+}
+
+// The questions that a record has answers to, in the form that `questions_in` gives.
+fn saved_in(name: Str) -> List<Text> {
+  contents = records.parse(read_file_bytes(name) else []) else panic("it isn't a record")
+  contents.responses().map(past => {
+    "{past.puzzle.start}\nWhat do you get if you open  {past.puzzle.path}"
+  })
+}
+
+test "a new record changes nothing that a drill prints, and gets each answer" with scenarios {
+  with_tree(() => {
+    if each(true, false) { write_file("ana", "") }
+    session = run_command("drill /t -n 3 --seed 1 --record ana", input: "a\nb\nc\n")
+    expect session == run_command("drill /t -n 3 --seed 1", input: "a\nb\nc\n")
+    expect saved_in("ana") == questions_in(session.stdout)
+  })
+}
+
+test "a withdrawn or unanswered question isn't saved" with scenarios {
+  with_tree(() => {
+    student = start_command("drill /t --record ana")
+    wait_for_prompt(student, 1)
+    change_everything()
+    student.type_text("a\na\nq\n")
+    expect student.wait_for_exit(1m) == 0
+    asked = questions_in(student.stdout())
+    expect asked.size == 3 and saved_in("ana") == [asked[1]]
+  })
+}
+
+test "a record in the tree, or a file that isn't one, is refused and left alone" with scenarios {
+  files: [(Str, [u8])] = [
+    ("practice/f", ""),
+    ("practice/results/ben", ""),
+    ("notes.txt", "Bring the projector on Monday.\n"),
+  ]
+  scenarios.run(main, autostart: false, files: files, () => {
+    (name, reason) = each(
+      ("practice/results/ana", "a record can't be in the practice tree"),
+      ("practice/results/ben", "a record can't be in the practice tree"),
+      ("notes.txt", "it isn't a record, or it's damaged"),
+    )
+    before = read_file(name)
+    session = run_command("drill practice --record {name}", input: "a\nq\n")
+    expect session.exit_code == 2 and session.stdout == ""
+    expect session.stderr.replace("\"", "") == "pathdrill: {name}: {reason}\n"
+    expect read_file(name) == before
+  })
+}
+
+test "a record isn't created for a tree that can't be read" with scenarios {
+  with_tree(() => {
+    expect run_command("drill /none --record ana").exit_code == 2
+    expect read_file("ana") is none
+  })
+}
+
+test "of several drills that start at once on one record, just one gets it" with scenarios {
+  with_tree(() => {
+    put_link("/here/alias", "ana")
+    students = ["ana", "alias", "./ana"].map(name => start_command("drill /t --record {name}"))
+    expect becomes_true(1m, () => students.count(student => student.exit_code() == 2) == 2)
+    for student in students {
+      if student.exit_code() == 2 {
+        expect student.stdout() == ""
+        expect student.stderr().ends_with(": another drill is using this record\n")
+      } else {
+        student.type_text("a\nq\n")
+        expect student.wait_for_exit(1m) == 0
+      }
+    }
+
+    expect saved_in("ana").size == 1
+  })
+}
+
+test "an answer that can't be saved gets no verdict, and doesn't count" with scenarios {
+  with_tree(() => {
+    student = start_command("drill /t --record ana")
+    student.type_text("a\n")
+    wait_for_prompt(student, 2)
+    set_disk_fault(each(:full, :error))
+    student.type_text("a\n")
+    expect student.wait_for_exit(1m) == 2
+    expect student.stdout().count("Linux gives") == 1
+    expect student.stdout().contains(" of 1 right.\n")
+    expect saved_in("ana") == questions_in(student.stdout())[..1]
+  })
+}
+
+type Meddling = removed | replaced | cut | added_to | moved_in | linked_in | folder_moved_in
+
+test "a record that's meddled with during a drill isn't written to" with scenarios {
+  with_tree(() => {
+    io.make_folders("/class")
+    student = start_command("drill /t --record /class/ana")
+    student.type_text("a\n")
+    wait_for_prompt(student, 2)
+    match each(Meddling.all) {
+      :removed => io.remove("/class/ana")
+      :replaced => io.save("/class/ana", io.read("/class/ana"))
+      :cut => io.open_to_write("/class/ana").resize(0)
+      :added_to => io.open_to_write("/class/ana").add("more")
+      :moved_in => io.rename("/class/ana", "/t/ana")
+      :linked_in => file_details.make_hard_link("/class/ana", "/t/ana")
+      :folder_moved_in => {
+        io.rename("/class", "/t/class")
+        put_link("/class", "t/class")
+      }
+    }
+
+    before = ["/class/ana", "/t/ana"].map(name => io.stat(system.any_path(name)))
+    scenarios.wait(1s)
+    student.type_text("a\n")
+    expect student.wait_for_exit(1m) == 2
+    expect student.stdout().count("Linux gives") == 1
+    expect student.stdout().contains(" of 1 right.\n")
+    expect ["/class/ana", "/t/ana"].map(name => io.stat(system.any_path(name))) == before
+  })
+}
+
+test "whatever fails, the record has each answer whose verdict was seen" with scenarios {
+  with_tree(() => {
+    if each(true, false) {
+      _ = run_command("drill /t -n 1 --seed 1 --record ana", input: "a\n")
+    }
+
+    before = saved_in("ana")
+    session = simulate(() => run_command("drill /t -n 2 --seed 2 --record ana", input: "a\nb\n"))
+
+    // It has one more if the drill was stopped after a save, or couldn't print the verdict.
+    screens = session.stdout.split_text(" of 2\n\n").list()
+    kept = screens.filter(screen => not screen.contains("is withdrawn")).join("")
+    (saved, asked) = (saved_in("ana"), before + questions_in(kept))
+    seen = before.size + session.stdout.count("Linux gives")
+    expect seen <= saved.size <= seen + 1 and saved == asked.first_items(saved.size)
+    if session.stdout.cut_text("You got ").1 is some(summary) {
+      expect summary[1..].starts_with(" of {saved.size - before.size} right.")
+    }
+
+    next = run_command("drill /t -n 1 --seed 3 --record ana", input: "a\n")
+    scenarios.power_loss()
+    expect next.exit_code == 0 and saved_in("ana") == saved + questions_in(next.stdout)
   })
 }

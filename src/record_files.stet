@@ -1,0 +1,87 @@
+// Reads students' records, and adds to them. No other module changes a file.
+import cli
+import file_details
+import io
+import ./diagnosis { Response }
+import ./disk
+import ./records { Contents, Graded }
+import ./trees { Tree }
+
+pub table Problem | message: LogLine {
+  in_tree         | "a record can't be in the practice tree"
+  may_be_linked   | "it has another name, which may be in a part of the tree that couldn't be read"
+  not_record      | "it isn't a record, or it's damaged"
+  in_use          | "another drill is using this record"
+}
+
+pub data Unusable { name: Text, problem: Problem }
+
+pub Unusable is Shown {
+  fn text(self) -> LogLine { "{@name}: {@problem.message}" }
+}
+
+// A record that one drill holds. No other can have it until this is dropped, or the drill is
+// killed.
+pub type Record {
+  file: cli.File,
+  log: io.Appender,
+  end: Size,
+  pub readonly earlier: List<Response>,  // the answers that it had when it was opened
+}
+
+// Creates the file if it's missing, and otherwise leaves it as it is.
+pub fn Record.open(tree: Tree, file: cli.File) -> Record {
+  refuse_overlap(tree, file)
+  log = io.open_appender(file.path(), wait: 0s) catch io.Error { reason: :busy, .. } {
+    fail Unusable { name: file.text(), problem: :in_use }
+  }
+
+  contents = read(log.file, file.text())
+  Record { file, log, end: contents.end, earlier: contents.responses() }
+}
+
+// Once this returns, the answer survives a kill or a power cut. The Appender takes back a write
+// that fails.
+pub fn Record.save(edit self, tree: Tree, response: Response) {
+  // The Appender would only notice these after writing, by when the file might be in the tree.
+  held = file_details.metadata_of(@log.file)
+  named = file_details.metadata(@file.path(), follow: true)
+  if not (named is some(found) and found.is_same_file(held) and found.size == @log.size) {
+    fail @log.file.error(:changed)
+  }
+
+  // Only a new survey can show whether a hard link has been put in the tree during the drill.
+  if held.links > 1 {
+    refuse_overlap(disk.survey(tree.top), @file)
+  } else {
+    refuse_overlap(tree, @file)
+  }
+
+  @log.cut_to(@end)  // A crash may have left part of a line.
+  @log.add(records.addition(@end, Graded { top: tree.top, response }))
+  @log.sync() catch e {
+    // The line is whole, and would count next time if the Appender had failed to cut it off.
+    if e.reason is not :changed { @log.cut_to(@end) }
+    fail e
+  }
+
+  @end = @log.size
+}
+
+fn refuse_overlap(tree: Tree, file: cli.File) {
+  overlap = disk.find_overlap(tree, file.text()) catch e { fail io.error(file.path(), e.reason) }
+  match overlap {
+    some(:in_tree) => fail Unusable { name: file.text(), problem: :in_tree }
+    some(:may_be_linked) => fail Unusable { name: file.text(), problem: :may_be_linked }
+    none => {}
+  }
+}
+
+// This takes no lock, so it neither waits for a drill nor keeps one from starting.
+pub fn read(opened: io.File, name: Str) -> Contents {
+  // Some other file may be too large to read whole, and its start is enough to refuse it.
+  start = opened.read_exact(0, records.heading.size)
+  is_foreign = start is some(bytes) and bytes != records.heading.bytes
+  contents = if is_foreign { none } else { records.parse(opened.read_all()) }
+  contents else fail Unusable { name, problem: :not_record }
+}
