@@ -33,23 +33,23 @@ pub fn run(take tree: Tree, count: Int, take rng: Rng, take record: Record?) {
   }
 
   // The score and the diagnosis rest on confirmed answers alone, and on no more than were graded.
-  claim before screens.summary(history, _) {
-    history.size <= screens.verdict.calls.size and every response in history {
+  claim before screens.summary(_, today, _) {
+    today.size <= screens.verdict.calls.size and every response in today {
       any take_answer returned outcome { outcome == :confirmed(response) }
     }
   }
 
   pool = candidates.find_puzzles(tree, edit rng)
-  var drill = Drill { tree, pool, rng }
+  var drill = Drill { tree, pool, rng, saved: record?.earlier else [] }
 
   // A student keeps their results even if the tree is taken away partway through, or a save fails.
   drill.ask_all(count, record) catch e {
-    io.write_stdout(screens.summary(drill.history, drill.withdrawn))
+    io.write_stdout(screens.summary(drill.saved, drill.today, drill.withdrawn))
     fail e
   }
 
   if not drill.has_asked { fail NoQuestions {} }
-  io.write_stdout(screens.summary(drill.history, drill.withdrawn))
+  io.write_stdout(screens.summary(drill.saved, drill.today, drill.withdrawn))
 }
 
 type Drill {
@@ -59,7 +59,8 @@ type Drill {
   used: Set<(Place, Text)> = Set(),     // so that a new survey doesn't bring back an old question
   last_changes: Set<Place> = Set(),     // what the latest survey found to have changed
   put_off: Set<(Place, Text)> = Set(),  // the questions that would probably be withdrawn
-  history: List<Response> = [],
+  saved: List<Response>,                // the answers from earlier drills
+  today: List<Response> = [],
   withdrawn: Size = 0,
   has_asked: Bool = false,
 }
@@ -74,7 +75,7 @@ fn Drill.ask_all(edit self, count: Int, take record: Record?) {
   }
 
   var input = io.stdin()
-  while @history.size < count {
+  while @today.size < count {
     invariant every screens.question(_, earlier, _, _) returned _ {
       @used.has((earlier.puzzle.start, earlier.puzzle.path))
     }
@@ -89,12 +90,12 @@ fn Drill.ask_all(edit self, count: Int, take record: Record?) {
 
     if not @has_asked { io.write_stdout(screens.introduction) }
     @has_asked = true
-    io.write_stdout(screens.question(@tree, question, @history.size + 1, count))
+    io.write_stdout(screens.question(@tree, question, @today.size + 1, count))
     match take_answer(@tree, question, edit input) {
       :stopped => return
       :confirmed(response) => {
         if edit record is some(kept) { kept.save(@tree, response) }
-        @history.push(response)
+        @today.push(response)
         io.write_stdout(screens.verdict(@tree, response))
       }
       :withdrawn(doubt) => {
@@ -111,7 +112,7 @@ fn Drill.next_question(edit self) -> Question? {
   // However busy the tree is, it can't keep this search going by bringing new surveys.
   claim disk.survey.calls.size <= 1
 
-  claim before planning.pick(_, history, _) { history == old @history }
+  claim before planning.pick(_, history, _) { history == old @today }
   claim if succeeds and result is some(question) { question.puzzle.is_about(@tree) }
   claim if succeeds and result is some(question) and question.puzzle.truth is :place(place) {
     last disk.refusal_to_open(place) returned none
@@ -127,7 +128,7 @@ fn Drill.next_question(edit self) -> Question? {
   loop {
     invariant disk.survey.calls.size == if has_surveyed { 1 } else { 0 }
 
-    puzzle = @pool.swap_remove(try planning.pick(@pool, @history, @put_off))
+    puzzle = @pool.swap_remove(try planning.pick(@pool, @today, @put_off))
     @used.add((puzzle.start, puzzle.path))
     question = Question.new(@tree, puzzle, edit @rng)
     doubt = doubt_about(@tree, question) else return question
@@ -139,7 +140,7 @@ fn Drill.next_question(edit self) -> Question? {
 }
 
 fn Drill.survey_again(edit self) {
-  claim @used == old @used and @history == old @history
+  claim @used == old @used and @today == old @today
   claim disk.survey.calls.size == 1
 
   tree = disk.survey(@tree.top)

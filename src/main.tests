@@ -305,6 +305,17 @@ test "a new record changes nothing that a drill prints, and gets each answer" wi
   })
 }
 
+test "a drill counts its own answers, and then all of the record's, from any tree" with scenarios {
+  with_tree(() => {
+    first = run_command("drill /t/home -n 2 --record ana", input: "a\nb\n").stdout
+    io.remove_tree("/t/home")
+    second = run_command("drill /t -n 3 --record ana", input: "a\nb\nc\nd\n").stdout
+    (earlier, today) = (first.count("Right."), second.count("Right."))
+    expect second.contains("Question 1 of 3\n")
+    expect second.contains("You got {today} of 3 right.\nIn all, {earlier + today} of 5 right.\n")
+  })
+}
+
 test "a withdrawn or unanswered question isn't saved" with scenarios {
   with_tree(() => {
     student = start_command("drill /t --record ana")

@@ -99,15 +99,19 @@ pub fn verdict(tree: Tree, response: Response) -> Text {
   text + "\n"
 }
 
-pub fn summary(history: [Response], withdrawn: Int) -> Text {
-  claim before lesson(mistake) { history.any(response => response.blamed().has(mistake)) }
+pub fn summary(saved: [Response], today: [Response], withdrawn: Int) -> Text {
+  claim before lesson(mistake) {
+    (saved + today).any(response => response.blamed().has(mistake))
+  }
 
-  var text = "You got {history.count(response => response.is_right())} of {history.size} right."
+  history = saved + today
+  var text = "You got {wording.score(today)}"
   if withdrawn > 0 {
     text += " {withdrawn.with_noun("question was", "questions were")} withdrawn."
   }
 
   text += "\n"
+  if not saved.is_empty() { text += "In all, {wording.score(history)}\n" }
   for finding in diagnosis.findings(history) {
     text += "\n{finding.standing.label} (it predicted {finding.fits} of the "
     text += "{finding.chances.with_noun("answer", "answers")} that could show it):\n"

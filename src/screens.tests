@@ -119,7 +119,7 @@ test "the summary has the score and the evidence" {
     Response { puzzle, answer: puzzle.truth },
     Response { puzzle, answer: :place("/t/home/notes") },
   )
-  expect summary([wrong, right, wrong], 1) == """
+  expect summary([], [wrong, right, wrong], 1) == """
     You got 1 of 3 right. 1 question was withdrawn.
 
     Likely (it predicted 2 of the 3 answers that could show it):
@@ -127,6 +127,19 @@ test "the summary has the score and the evidence" {
         Linux first goes where that name leads, and .. climbs from there.
 
     """
+}
+
+test "the summary scores today's answers, and takes the saved ones before them as evidence" {
+  puzzle = classic().puzzle
+  right = Response { puzzle, answer: puzzle.truth }
+  wrong = Response { puzzle, answer: :place("/t/home/notes") }
+  expect summary([right], [], 0) == "You got 0 of 0 right.\nIn all, 1 of 1 right.\n"
+  expect summary([wrong, wrong, right], [right], 1).starts_with("""
+    You got 1 of 1 right. 1 question was withdrawn.
+    In all, 2 of 4 right.
+
+    Since corrected (it predicted 2 of the 4 answers that could show it):
+    """)
 }
 
 test "each mistake has its own title and correction" {

@@ -1,5 +1,6 @@
 // Puts answers and routes into words.
 import unicode
+import ./diagnosis { Response }
 import ./disk { Doubt }
 import ./places
 import ./quoting { quoted }
@@ -45,6 +46,10 @@ fn action(step: Step) -> Text {
     :circle => "is {place} again, so the links go round in a circle"
     :too_many_links => "fails, since Linux follows at most {routes.max_links} links"
   }
+}
+
+pub fn score(history: [Response]) -> Text {
+  "{history.count(response => response.is_right())} of {history.size} right."
 }
 
 pub fn doubt(given: Doubt) -> Text {
