@@ -112,7 +112,7 @@ fn Drill.next_question(edit self) -> Question? {
   // However busy the tree is, it can't keep this search going by bringing new surveys.
   claim disk.survey.calls.size <= 1
 
-  claim before planning.pick(_, history, _) { history == old @today }
+  claim before planning.pick(_, saved, today, _) { saved == old @saved and today == old @today }
   claim if succeeds and result is some(question) { question.puzzle.is_about(@tree) }
   claim if succeeds and result is some(question) and question.puzzle.truth is :place(place) {
     last disk.refusal_to_open(place) returned none
@@ -128,7 +128,7 @@ fn Drill.next_question(edit self) -> Question? {
   loop {
     invariant disk.survey.calls.size == if has_surveyed { 1 } else { 0 }
 
-    puzzle = @pool.swap_remove(try planning.pick(@pool, @today, @put_off))
+    puzzle = @pool.swap_remove(try planning.pick(@pool, @saved, @today, @put_off))
     @used.add((puzzle.start, puzzle.path))
     question = Question.new(@tree, puzzle, edit @rng)
     doubt = doubt_about(@tree, question) else return question
@@ -140,7 +140,7 @@ fn Drill.next_question(edit self) -> Question? {
 }
 
 fn Drill.survey_again(edit self) {
-  claim @used == old @used and @today == old @today
+  claim @used == old @used and @saved == old @saved and @today == old @today
   claim disk.survey.calls.size == 1
 
   tree = disk.survey(@tree.top)

@@ -316,6 +316,16 @@ test "a drill counts its own answers, and then all of the record's, from any tre
   })
 }
 
+test "the same seed, tree, record and answers repeat a drill, with new questions" with scenarios {
+  with_tree(() => {
+    first = run_command("drill /t -n 3 --seed 1 --record ana", input: "a\nb\nc\n")
+    write_file("twin", read_file("ana") else panic("no record"))
+    second = run_command("drill /t -n 3 --seed 1 --record ana", input: "a\nb\nc\n")
+    expect run_command("drill /t -n 3 --seed 1 --record twin", input: "a\nb\nc\n") == second
+    expect Set.of(questions_in(first.stdout + second.stdout)).size == 6
+  })
+}
+
 test "a withdrawn or unanswered question isn't saved" with scenarios {
   with_tree(() => {
     student = start_command("drill /t --record ana")

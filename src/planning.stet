@@ -11,19 +11,50 @@ const longest_run = 2
 const names_in_short_path = 4
 
 // Returns the position of the most useful puzzle. Those whose working folder and path are in
-// `put_off` come after all the others.
-pub fn pick(pool: [Puzzle], history: [Response], put_off: Set<(Place, Text)> = Set()) -> Int? {
+// `put_off` come after all the others, except for saved ones that there's no reason to repeat.
+pub fn pick(
+  pool: [Puzzle],
+  saved: [Response],
+  today: [Response],
+  put_off: Set<(Place, Text)> = Set(),
+) -> Int? {
+  history = saved + today
   findings = diagnosis.findings(history)
   suspects = to_follow_up(findings, history)
   held = findings.filter(found => found.standing != :overcome).map(found => found.mistake)
   times_tested = Mistake.all.map(mistake => history.count(past => is_fair_test(past, mistake)))
+
+  answered = Set.of(saved.map(past => (past.puzzle.start, past.puzzle.path)))
+  worth_a_repeat = Mistake.all.filter(mistake => {
+    (suspects.has(mistake) or not today.any(past => past.puzzle.reveals(mistake)))
+      and not has_new_test(pool, mistake, answered, put_off)
+  })
+
   pool.find_max_by(puzzle => {
+    question = (puzzle.start, puzzle.path)
+    is_new = not answered.has(question)
     (
-      not put_off.has((puzzle.start, puzzle.path)),
+      is_new or worth_a_repeat.any(mistake => puzzle.reveals(mistake)),
+      not put_off.has(question),
       insight(puzzle, suspects, held),
       novelty(puzzle, times_tested, held),
+      is_new,
       appeal(puzzle, history),
     )
+  })
+}
+
+// A question that's put off doesn't count, since the drill may never get to it.
+fn has_new_test(
+  pool: [Puzzle],
+  mistake: Mistake,
+  answered: Set<(Place, Text)>,
+  put_off: Set<(Place, Text)>,
+) -> Bool {
+  pool.any(puzzle => {
+    puzzle.reveals(mistake)
+      and not answered.has((puzzle.start, puzzle.path))
+      and not put_off.has((puzzle.start, puzzle.path))
   })
 }
 

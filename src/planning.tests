@@ -2,15 +2,26 @@ import random
 import ./candidates
 import ./routes
 import ./samples
+import ./trees { Tree }
 
 // Drills a student who reads each path under the first of their mistakes that changes its answer,
 // until they've answered `learns_after` questions.
 fn drill(held: [Mistake], seed: Int, count: Int, learns_after: Int = 99) -> List<Response> {
-  tree = samples.classroom()
+  drill_after([], samples.classroom(), held, seed, count, learns_after)
+}
+
+fn drill_after(
+  saved: [Response],
+  tree: Tree,
+  held: [Mistake],
+  seed: Int,
+  count: Int,
+  learns_after: Int = 99,
+) -> List<Response> {
   var rng = random.new(seed), history = List<Response>()
   var pool = candidates.find_puzzles(tree, edit rng)
   for asked in 0..count {
-    puzzle = pool.swap_remove(pick(pool, history) else panic("the pool ran out"))
+    puzzle = pool.swap_remove(pick(pool, saved, history) else panic("the pool ran out"))
     readings =
       held.filter_map(mistake => routes.resolve(tree, puzzle.start, puzzle.path, mistake).answer)
     wrong = readings.first_where(reading => reading != puzzle.truth and asked < learns_after)
@@ -60,7 +71,7 @@ test "after an answer that two mistakes predict, the next question tells them ap
   tree = samples.classroom()
   pool = candidates.find_puzzles(tree, edit rng)
   puzzle = Puzzle.of(tree, "/t/home/app", "../live/../notes") else panic("no puzzle")
-  next = pool[pick(pool, [Response { puzzle, answer: :missing }]) else panic("no pick")]
+  next = pool[pick(pool, [], [Response { puzzle, answer: :missing }]) else panic("no pick")]
   expect next.answer_under(:target_from_working_folder)
     != next.answer_under(:target_from_inside_link)
 }
@@ -82,11 +93,74 @@ test "a puzzle that's put off is picked only when no other is left" {
   var rng = random.new(0)
   pool = candidates.find_puzzles(samples.classroom(), edit rng)
   var put_off = Set.of(pool.map(puzzle => (puzzle.start, puzzle.path)))
-  expect pick(pool, [], put_off) == pick(pool, [])
+  expect pick(pool, [], [], put_off) == pick(pool, [], [])
 
   other = each(0..3)
   _ = put_off.swap_remove((pool[other].start, pool[other].path))
-  expect pick(pool, [], put_off) == other
+  expect pick(pool, [], [], put_off) == other
 }
 
-expect pick([], []) is none
+expect pick([], [], []) is none
+
+fn repeats(saved: [Response], today: [Response]) -> List<Puzzle> {
+  today.map(now => now.puzzle).filter(puzzle => saved.any(past => past.puzzle == puzzle))
+}
+
+test "a drill goes on from the saved answers just as one long drill would" {
+  (held, split) = (each(Mistake.all), each(1, 4))
+  long = drill([held], 0, 8)
+  var rng = random.new(0)
+  var pool = candidates.find_puzzles(samples.classroom(), edit rng)
+  for past in long[..split] {
+    _ = pool.swap_remove(pool.find(past.puzzle) else panic("not there"))
+  }
+
+  // The saved questions are back in the pool, as they are in a new drill.
+  pool += long[..split].map(past => past.puzzle)
+  expect pool[pick(pool, long[..split], []) else panic("no pick")] == long[split].puzzle
+}
+
+fn answered_rightly(tree: Tree, is_wanted: fn(Puzzle) -> Bool) -> List<Response> {
+  var rng = random.new(0)
+  candidates.find_puzzles(tree, edit rng)
+    .filter(is_wanted)
+    .map(puzzle => Response { puzzle, answer: puzzle.truth })
+}
+
+test "a mistake whose questions are all saved is tested once more, and no other is repeated" {
+  tree = samples.classroom()
+  scarce = Mistake.follows_one_link
+  saved = answered_rightly(tree, puzzle => puzzle.reveals(scarce))
+  today = drill_after(saved, tree, [], 0, 7 * saved.size + 21)
+  expect saved.size > 1
+  expect repeats(saved, today).map(puzzle => puzzle.reveals(scarce)) == [true]
+}
+
+test "a mistake is followed up with saved questions, so that it can be found to be corrected" {
+  tree = samples.classroom()
+  scarce = Mistake.follows_one_link
+  saved = answered_rightly(tree, puzzle => puzzle.reveals(scarce))
+    .map(past => Response { ..past, answer: past.puzzle.answer_under(scarce) })
+  today = drill_after(saved, tree, [], 0, 10)
+  expect diagnosis.findings(saved).map(found => found.standing) == [:likely]
+  expect diagnosis.findings(saved + today).map(found => found.standing) == [:overcome]
+  expect repeats(saved, today).size == 2
+}
+
+test "a drill goes on with saved questions once the new ones have run out, and not before" {
+  tree = samples.tree_of(["a", "b", "c"])
+  all = answered_rightly(tree, _ => true)
+  saved = all.first_items(each(1, 5, all.size))
+  today = drill_after(saved, tree, [], 0, all.size)
+  expect repeats(saved, today[..all.size - saved.size]).is_empty()
+  expect repeats(saved, today).size == saved.size
+}
+
+test "a saved question tests a mistake whose new ones are all put off" {
+  tree = samples.tree_of(["a", "b", "one -> a", "two -> b"])
+  pool = ["one", "two", "a/", "b/"].filter_map(path => Puzzle.of(tree, "/t", path))
+  saved = [pool[0], pool[2]].map(puzzle => Response { puzzle, answer: puzzle.truth })
+  today = [Response { puzzle: pool[2], answer: pool[2].truth }]
+  expect pick(pool, saved, today) == 1
+  expect pick(pool, saved, today, Set.of([(pool[1].start, pool[1].path)])) == 0
+}
