@@ -319,7 +319,7 @@ spec fn is_record_of(recorded: Entry?, seen: Metadata?) -> Bool {
     and (found.kind is :folder or entry.stamp.changed == found.changed)
 }
 
-fn identity_of(found: Metadata) -> Identity {
+pub fn identity_of(found: Metadata) -> Identity {
   Identity { device: found.device, inode: found.inode }
 }
 

@@ -5,6 +5,7 @@ import random
 import system
 import unix { FileInfo }
 import ./candidates
+import ./classes { Student }
 import ./disk
 import ./drills
 import ./places
@@ -12,7 +13,7 @@ import ./puzzles { Puzzle }
 import ./record_files { Record, Unusable }
 import ./reports
 import ./routes
-import ./trees { Tree }
+import ./trees { Identity, Tree }
 import ./wording
 
 // Nothing on disk is ever changed but a drill's record.
@@ -53,6 +54,9 @@ type Command =
   | drill(tree: cli.File, Drill)  // ask a student questions
   | survey(tree: cli.File)  // say what the tree holds, and which mistakes it can reveal
   | explain(tree: cli.File, path: TypedPath, Explain)  // show one path's route and its misreadings
+  | report(files: Records)  // say what each student gets wrong, and what the class does
+
+type Records = List<cli.File> where it.size > 0, "name at least one record"
 
 type TypedPath = Text where not it.is_empty(), "can't be empty"
 
@@ -139,23 +143,42 @@ fn explain(tree: Tree, from: Str, path: Str) {
   io.write_stdout(reports.explanation(tree, start, path, route.steps, truth))
 }
 
-fn run(command: Command) {
+// Returns the exit code, since a file that's skipped doesn't stop the report.
+fn report(files: [cli.File]) -> u8 {
+  var students = List<Student>(), seen = Set<Identity>(), code: u8 = 0
+  for file in files {
+    (identity, contents) = record_files.load(file) catch e {
+      code = io.report(2, "pathdrill: {e}")
+      continue
+    }
+
+    if seen.has(identity) { continue }
+    seen.add(identity)
+    students.push(Student.new(file.text(), contents.answers))
+  }
+
+  io.write_stdout(classes.report(students))
+  code
+}
+
+fn run(command: Command) -> u8 {
   match command {
     :drill(folder, options) => drill(survey(folder), options)
     :survey(folder) => describe(survey(folder))
     :explain(folder, path, options) => explain(survey(folder), options.from, path)
+    :report(files) => return report(files)
   }
+
+  0
 }
 
 fn main() -> u8 {
   command = cli.read<Command>("pathdrill") catch e { return cli.report(e) }
   run(command) catch e {
-    return match e {
+    match e {
       Refusal(refusal) => io.report(1, "pathdrill: {system.unquoted_line(refusal.message)}")
       Unusable(failure) => io.report(2, "pathdrill: {failure}")
       io.Error(failure) => io.report(2, "pathdrill: {failure}")
     }
   }
-
-  0
 }

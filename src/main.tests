@@ -353,7 +353,7 @@ test "a record in the tree, or a file that isn't one, is refused and left alone"
     before = read_file(name)
     session = run_command("drill practice --record {name}", input: "a\nq\n")
     expect session.exit_code == 2 and session.stdout == ""
-    expect session.stderr.replace("\"", "") == "pathdrill: {name}: {reason}\n"
+    expect session.stderr == "pathdrill: \"{name}\": {reason}\n"
     expect read_file(name) == before
   })
 }
@@ -451,5 +451,65 @@ test "whatever fails, the record has each answer whose verdict was seen" with sc
     next = run_command("drill /t -n 1 --seed 3 --record ana", input: "a\n")
     scenarios.power_loss()
     expect next.exit_code == 0 and saved_in("ana") == saved + questions_in(next.stdout)
+  })
+}
+
+const empty_table = """
+
+  Mistake                                               Tested  Likely  Possible  Since corrected
+  canceling .. against the name before it                    0       0         0                0
+  reading a link's target from the working folder            0       0         0                0
+  counting the link itself as a folder to climb out of       0       0         0                0
+  reading an absolute target as a relative one               0       0         0                0
+  stopping at a link that ends the path                      0       0         0                0
+  following only the first link of a chain                   0       0         0                0
+  letting .. or a final slash follow a file                  0       0         0                0
+
+  """
+
+test "report lists a record once, under the first of its names" with scenarios {
+  files: [(Str, [u8])] = [("ben", ""), ("ana lee", "")]
+  scenarios.run(main, autostart: false, files: files, () => {
+    put_link("/here/soft", "ben")
+    file_details.make_hard_link("ana lee", "hard")
+    expect run_command("report ben 'ana lee' {each("./ben", "soft hard")}")
+      == CommandResult { stdout: "ben: 0 of 0 right.\n'ana lee': 0 of 0 right.\n{empty_table}" }
+    expect read_file("ben") == "" and read_file("ana lee") == ""
+  })
+}
+
+test "report names and skips what it can't use" with scenarios {
+  files: [(Str, [u8])] = [("notes.txt", "Bring the projector on Monday.\n"), ("class/ana", "")]
+  scenarios.run(main, autostart: false, files: files, () => {
+    expect run_command("report notes.txt class/ana class/nobody") == CommandResult {
+      exit_code: 2,
+      stdout: "class/ana: 0 of 0 right.\n{empty_table}",
+      stderr: """
+        pathdrill: "notes.txt": it isn't a record, or it's damaged
+        pathdrill: "class/nobody": no such file or folder
+
+        """,
+    }
+
+    expect read_file("class/nobody") is none
+    expect run_command("report class") == CommandResult {
+      exit_code: 2,
+      stdout: empty_table,
+      stderr: "pathdrill: \"class\": it's a folder\n",
+    }
+
+    expect run_command("report").exit_code == 2
+  })
+}
+
+test "report keeps up with drills that are running" with scenarios {
+  with_tree(() => {
+    students = ["ana", "ben"].map(name => start_command("drill /t --record {name}"))
+    for answered in 0..3 {
+      for student in students { wait_for_prompt(student, answered + 1) }
+      shown = run_command("report ana ben")
+      expect shown.exit_code == 0 and shown.stdout.count(" of {answered} right.\n") == 2
+      for student in students { student.type_text("a\n") }
+    }
   })
 }

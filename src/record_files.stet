@@ -5,7 +5,7 @@ import io
 import ./diagnosis { Response }
 import ./disk
 import ./records { Contents, Graded }
-import ./trees { Tree }
+import ./trees { Identity, Tree }
 
 pub table Problem | message: LogLine {
   in_tree         | "a record can't be in the practice tree"
@@ -78,7 +78,15 @@ fn refuse_overlap(tree: Tree, file: cli.File) {
 }
 
 // This takes no lock, so it neither waits for a drill nor keeps one from starting.
-pub fn read(opened: io.File, name: Str) -> Contents {
+pub fn load(file: cli.File) -> (Identity, Contents) {
+  opened = file_details.open_regular_file(file.path()) catch e {
+    fail io.error(file.path(), e.reason)  // Its own failure doesn't spell the name as it was typed.
+  }
+
+  (disk.identity_of(file_details.metadata_of(opened)), read(opened, file.text()))
+}
+
+fn read(opened: io.File, name: Str) -> Contents {
   // Some other file may be too large to read whole, and its start is enough to refuse it.
   start = opened.read_exact(0, records.heading.size)
   is_foreign = start is some(bytes) and bytes != records.heading.bytes
