@@ -39,9 +39,10 @@ class Question:
             self.letters[meaning] = letter
 
 
-def play(top, count, student, seed=1):
+def play(top, count, student, seed=1, record=None):
     """Answers each question with the letter that `student` picks, and returns all the output."""
     command = [os.environ["PROGRAM"], "drill", top, "-n", str(count), "--seed", str(seed)]
+    command += [f"--record={record}"] if record else []
     with subprocess.Popen(command, stdin=subprocess.PIPE, stdout=subprocess.PIPE, bufsize=0) as run:
         transcript, screen = b"", b""
         while piece := run.stdout.read(65536):
