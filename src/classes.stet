@@ -12,6 +12,9 @@ pub type Student {
   history: List<Response>,
   findings: List<Finding>,
 }
+  // These are the findings that the student's own summary would give.
+  claim @history == @answers.map(graded => graded.response)
+  claim @findings == diagnosis.findings(@history)
 
 pub fn Student.new(name: Str, take answers: List<Graded>) -> Student {
   history = answers.map(graded => graded.response)

@@ -74,11 +74,26 @@ fn Drill.ask_all(edit self, count: Int, take record: Record?) {
     last take_answer returned outcome and outcome == :confirmed(response)
   }
 
+  // Each verdict that a student sees is for the answer that has just been saved.
+  claim before screens.verdict(_, response) {
+    if (old record) is not none { last Record.save(response: response) returned _ }
+  }
+
+  // Nothing is saved twice or out of turn, and a withdrawn question isn't saved at all.
+  claim before Record.save(_, _, response) {
+    last take_answer returned outcome
+      and outcome == :confirmed(response)
+      and Record.save.calls.size == screens.verdict.calls.size
+  }
+
   var input = io.stdin()
   while @today.size < count {
     invariant every screens.question(_, earlier, _, _) returned _ {
       @used.has((earlier.puzzle.start, earlier.puzzle.path))
     }
+
+    invariant (record is none) == (old record is none)
+    invariant if record is not none { Record.save.calls.size == screens.verdict.calls.size }
 
     question = @next_question() else {
       if @has_asked {

@@ -82,6 +82,13 @@ type Refusal { message: Text }
 fn survey(folder: cli.File) -> Tree { disk.survey(io.real_path(folder.path())) }
 
 fn drill(take tree: Tree, options: Drill) {
+  // The one file that's opened for writing is the one that --record names.
+  claim before io.open_appender(path, _, _, _) {
+    options.record is some(file) and identical(path, file.path())
+  }
+
+  claim before drills.run(_, _, _, record) { (record is none) == (options.record is none) }
+
   seed = options.seed else Random.bytes(8).load_le64(0)
   record = if options.record is some(file) { some(Record.open(tree, file)) } else { none }
   drills.run(tree, options.questions, random.new(seed), record) catch drills.NoQuestions(_) {
@@ -162,6 +169,8 @@ fn report(files: [cli.File]) -> u8 {
 }
 
 fn run(command: Command) -> u8 {
+  claim if command is not :drill(_, _) { io.open_appender never called }
+
   match command {
     :drill(folder, options) => drill(survey(folder), options)
     :survey(folder) => describe(survey(folder))

@@ -18,6 +18,20 @@ pub fn pick(
   today: [Response],
   put_off: Set<(Place, Text)> = Set(),
 ) -> Int? {
+  // A drill doesn't end early for want of new questions.
+  claim (result is none) == pool.is_empty()
+
+  // A saved question is picked only if no new one is left, or none that tests one of its mistakes.
+  claim if result is some(at) and is_among(pool[at], saved) {
+    (every other in pool { is_among(other, saved) }) or any mistake in Mistake.all {
+      pool[at].reveals(mistake) and every other in pool {
+        if other.reveals(mistake) {
+          is_among(other, saved) or put_off.has((other.start, other.path))
+        }
+      }
+    }
+  }
+
   history = saved + today
   findings = diagnosis.findings(history)
   suspects = to_follow_up(findings, history)
@@ -30,7 +44,7 @@ pub fn pick(
       and not has_new_test(pool, mistake, answered, put_off)
   })
 
-  pool.find_max_by(puzzle => {
+  best = pool.find_max_by(puzzle => {
     question = (puzzle.start, puzzle.path)
     is_new = not answered.has(question)
     (
@@ -42,6 +56,31 @@ pub fn pick(
       appeal(puzzle, history),
     )
   })
+
+  prove every other in pool {
+    is_among(other, saved) == answered.has((other.start, other.path))
+  }
+
+  prove every mistake in worth_a_repeat {
+    every other in pool {
+      if other.reveals(mistake) {
+        is_among(other, saved) or put_off.has((other.start, other.path))
+      }
+    }
+  }
+
+  prove if best is some(at) and any other in pool { not answered.has((other.start, other.path)) } {
+    not answered.has((pool[at].start, pool[at].path))
+      or worth_a_repeat.any(mistake => pool[at].reveals(mistake))
+  }
+
+  best
+}
+
+spec fn is_among(puzzle: Puzzle, saved: [Response]) -> Bool {
+  any past in saved {
+    past.puzzle.start == puzzle.start and past.puzzle.path == puzzle.path
+  }
 }
 
 // A question that's put off doesn't count, since the drill may never get to it.

@@ -31,6 +31,15 @@ pub type Record {
 
 // Creates the file if it's missing, and otherwise leaves it as it is.
 pub fn Record.open(tree: Tree, file: cli.File) -> Record {
+  claim before io.open_appender(path, _, _, _) {
+    identical(path, file.path())
+      and last disk.find_overlap(surveyed, name) returned none
+      and identical(surveyed, tree)
+      and name == file.text()
+  }
+
+  claim io.Appender.add never called and io.Appender.cut_to never called
+
   refuse_overlap(tree, file)
   log = io.open_appender(file.path(), wait: 0s) catch io.Error { reason: :busy, .. } {
     fail Unusable { name: file.text(), problem: :in_use }
@@ -43,6 +52,25 @@ pub fn Record.open(tree: Tree, file: cli.File) -> Record {
 // Once this returns, the answer survives a kill or a power cut. The Appender takes back a write
 // that fails.
 pub fn Record.save(edit self, tree: Tree, response: Response) {
+  // A save that succeeds has added this answer's line, and then synced it.
+  claim io.Appender.add.calls.size <= 1
+  claim before io.Appender.add(_, line) {
+    line == records.addition(old @end, Graded { top: tree.top, response }).bytes
+  }
+
+  claim before io.Appender.sync(_) { io.Appender.add returned _ }
+  claim if succeeds { io.Appender.sync returned _ }
+
+  // No earlier answer is ever cut off, whether or not this save succeeds.
+  claim before io.Appender.cut_to(_, size) { size == old @end }
+  claim if succeeds { @end == @log.size and @end > old @end }
+
+  // Nothing is written until the file has again been found to be outside the tree.
+  claim before io.Appender.add(_, _) { io.Appender.cut_to returned _ }
+  claim before io.Appender.cut_to(_, _) {
+    last disk.find_overlap(_, name) returned none and name == (old @file).text()
+  }
+
   // The Appender would only notice these after writing, by when the file might be in the tree.
   held = file_details.metadata_of(@log.file)
   named = file_details.metadata(@file.path(), follow: true)

@@ -11,6 +11,8 @@ pub data Graded { top: Place, response: Response }
 
 pub Graded is Json { is_saved = true }
 
+claim every graded: Graded { json.try_decode<Graded>(json.encode(graded)) == graded }
+
 // `end` is where the last whole line ends.
 pub data Contents { answers: List<Graded> = [], end: Size = 0 }
 

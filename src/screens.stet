@@ -104,6 +104,8 @@ pub fn summary(saved: [Response], today: [Response], withdrawn: Int) -> Text {
     (saved + today).any(response => response.blamed().has(mistake))
   }
 
+  claim before diagnosis.findings(weighed) { weighed == saved + today }
+
   history = saved + today
   var text = "You got {wording.score(today)}"
   if withdrawn > 0 {
