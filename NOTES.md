@@ -12,7 +12,8 @@
 
 ## Rules that must always hold
 1. I'm graded only on an answer that the real file system confirmed after I replied.
-2. If a question's files change while I think, it's withdrawn, and counts neither for nor against me.
+2. If a question's files change while I think, it's withdrawn, and counts neither for nor against
+me.
 3. I'm told that I have a misunderstanding only if it predicts exactly the answer that I gave.
 4. No two choices are the same, in their words or as two names for one file.
 5. Exactly one choice is right, and at least one wrong choice is where a known mistake leads.
@@ -84,7 +85,8 @@
   that can't be understood isn't a record.
 - A record is refused, before anything is printed, created or altered, if it is or would be in the
   tree, isn't a regular file, isn't a record, can't be read and written, or is in use by another
-  drill. A missing one is created, even through a link or if no question follows, but not its folder.
+  drill. A missing one is created, even through a link or if no question follows, but not its
+  folder.
 - The choice of questions and the findings take the saved answers and then today's as one long
   drill, across trees. A saved answer keeps the meaning that it had when it was graded. `-n` and
   "You got" count today's alone.

@@ -10,6 +10,8 @@ to confirm the mistake, tell it from another, or look for a new one.
     tmp/pathdrill survey tmp/practice     # which mistakes it can reveal, and what to add
     tmp/pathdrill drill tmp/practice      # ten questions. -n sets how many, and --seed repeats them
     tmp/pathdrill explain tmp/practice current/../notes --from srv
+    tmp/pathdrill drill tmp/practice --record tmp/ana  # go on from Ana's answers, and add to them
+    tmp/pathdrill report tmp/ana tmp/ben               # what each student gets wrong
 
 `explain` shows one path, for going over it in class. With the tree's own path shortened:
 
@@ -38,7 +40,29 @@ Absurdly deep trees are slow. A survey takes about 4 seconds at 300 nested folde
 them, or dozens of chained links with very long targets, can take minutes.
 
 The exit code is 0 whatever the score, 1 if no question could be set or the path can't be explained,
-and 2 for a wrong command line, a tree that can't be read, or input or output that fails.
+and 2 for a wrong command line, a tree that can't be read, a record that's refused, skipped or can't
+be saved, or input or output that fails.
+
+## Records and reports
+A record is one student's file, which is created if it's missing. Each answer is saved before its
+verdict appears, and the next drill goes on from those answers, in any tree. It asks a saved
+question again only to test a mistake that no new one can, or if no new one is left. One drill at a
+time can use a record, and it can't be in the practice tree by any name. It's text: a heading, and a
+line of JSON for each answer. Nothing stops a student from editing their own.
+
+`report` needs no tree, and works while drills are running. It gives each student's findings, with a
+command for going over the latest answer behind a likely one, and then counts students by mistake:
+
+    ana: 4 of 10 right.
+      Likely (6 of 6): canceling .. against the name before it
+        pathdrill explain … current/../notes --from …/srv
+
+    Mistake                                               Tested  Likely  Possible  Since corrected
+    canceling .. against the name before it                    1       1         0                0
+    …
+
+With 280,000 saved answers, a report takes half a second, and each question a third of one. A record
+that has a second hard link costs a new survey for each answer, in case that link is in the tree.
 
 ## The mistakes
 | A student who | Expects |
@@ -73,8 +97,9 @@ Proved, with where each proof stops:
   only after the file system has given its answer.
 - The search for a question takes at most one new survey, however busy the tree is. A withdrawal
   may bring one more before it.
-- The summary is given only confirmed answers, and no more than were graded, so a withdrawn question
-  can't count. That every graded answer is counted, and the sums, are only tested.
+- For today's drill, the summary is given only confirmed answers, and no more than were graded, so a
+  withdrawn question can't count. That every graded answer is counted, that the earlier ones are the
+  record's, and the sums, are only tested.
 - The reply is taken for the latest question, and a letter picks the choice at its position. That
   the screen shows each choice beside its letter is only tested.
 - A verdict opens with the right grade, the confirmed answer, and the route that the resolver takes
@@ -91,7 +116,20 @@ Proved, with where each proof stops:
 - Some mistake gets each question wrong, and wherever a mistake leads, a choice has the words for
   that. That different answers never have the same words is only tested.
 - No drill asks about the same path from the same working folder twice, even after a new survey.
-- The program changes no file, though Linux may update access times. The compiler checks this one.
+- With a record, each verdict comes after its answer's line was added and synced. Only confirmed
+  answers are saved, once each, and a save never cuts the file below the end of its last whole line
+  as that was found. An answer's JSON reads back as that answer. Finding that end, splitting a
+  record into lines, and taking back a save that fails are only tested.
+- A saved question is picked only if no new one is left in the drill's sample, or none that could
+  show one of its mistakes and isn't put off. One is picked rather than none. That it's picked when
+  a mistake needs it, and no more often, is only tested.
+- `report` and the summary get their findings from the same function, over all the answers that
+  they're handed, in order. Loading those, and `report`'s lines, commands and table, are only
+  tested.
+- The program changes files only by the four calls that add to a record, which the compiler checks,
+  though Linux may update access times. Only `drill` opens a file for that, and only the one that
+  `--record` names. It's opened, and each answer written, only after a check found it to be outside
+  the tree. That the check finds every route and name is only tested, and not with a real mount.
 - The program reaches files only by the calls that src/main.stet lists, and a plain open isn't one.
   The compiler checks this too. That none of them opens a pipe or waits for one is only tested.
 
@@ -112,12 +150,19 @@ Only tested, by the scripts in test/, in random trees on the real disk:
   Devices, and a folder that an ACL shuts while a question is open, are tried only when it's run as
   root, and the latter needs a file system with ACLs.
 - detours.py compares the links that `survey` names with the kernel's own steps.
+- classes.py drills classes across trees, and compares whole reports with the students' summaries
+  and the model of the mistakes.
 
-Those two, and demo.py, which tries the demo's tree, give up root's right to ignore modes.
+demo.py tries the demo's tree. records.py tries refused records, a killed drill, a limit on a file's
+size, and a report's commands in bash. Those two, access.py and detours.py give up root's right to
+ignore modes.
 
 Also only tested:
 - The choice of questions. On a tree with every sort of link, simulated students with one mistake
   are diagnosed in 10 questions, and those with two in 24.
+- That a record keeps every answer whose verdict was seen, and can still be used, after a simulated
+  kill, power cut or disk error at each step of a drill, and that only one of several drills gets
+  it.
 - That extra slashes or a leading `./`, in a path or a target, change no reading's answer.
 - The survey and its report, and the quoting of odd names.
 
@@ -128,3 +173,8 @@ folder that's moved away and back. Before Linux 5.8, or on a file system that ke
 creation, it misses a folder that's made again with the same inode number. Those can't alter the
 answer. A file's kind is checked just before it's opened, so a pipe or a device that takes its place
 in that instant is opened, without waiting, and then refused.
+
+The check of a record can likewise miss a move into the tree in the instant before a write. If a
+disk fails a save and then both tries to take it back, that answer stays in the record, and a report
+in the instant between a failed save and its removal may count it. Where a new record was created
+through a link, or in a folder that can't be listed, its name isn't synced against a power cut.

@@ -57,6 +57,7 @@ pub fn pick(
     )
   })
 
+  // The key's first part outranks the rest, so a needless repeat loses to any new question.
   prove every other in pool {
     is_among(other, saved) == answered.has((other.start, other.path))
   }

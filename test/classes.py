@@ -1,5 +1,5 @@
 #!/usr/bin/env python3
-"""Drills classes in random trees, and checks each report against the summaries and a plain model."""
+"""Drills classes in random trees, and checks each report against the summaries and a model."""
 import random
 import re
 import shutil
@@ -24,8 +24,8 @@ class Student:
         self.top, had = top, len(self.rights)
         count, seed = self.rng.randint(1, 12), self.rng.randrange(3)
         summary = play(top, count, self, seed, self.name).split("You got ")[1]
-        scores = f"{score(self.rights[had:])}\n" + (f"In all, {score(self.rights)}\n" if had else "")
-        assert (summary + "\n").startswith(scores + "\n"), summary
+        in_all = f"In all, {score(self.rights)}\n" if had else ""
+        assert f"{summary}\n".startswith(f"{score(self.rights[had:])}\n{in_all}\n"), summary
         self.findings = re.findall(r"(.*) \(it predicted (\d+) of the (\d+) .*\n  \* (.*)", summary)
         for _, fits, chances, mistake in self.findings:
             assert int(fits) == self.predicted.count(mistake), summary
@@ -38,13 +38,14 @@ class Student:
         readings = {mistake: read(start, path, mistake)[0] for mistake in [None] + MISTAKES}
         letters = {label: at for at, label in re.findall(r"^  (.)\) (.*)", question.screen, re.M)}
         chosen = self.rng.choice([readings[self.mistake]] * 20 + list(letters))
+        command = f"{quote(self.top)} {quote(path)} --from {quote(start)}"
         self.rights.append(chosen == readings[None])
         for mistake in MISTAKES:
             if readings[mistake] != readings[None]:
                 self.could_show.append(mistake)
                 if readings[mistake] == chosen:
                     self.predicted.append(mistake)
-                    self.commands[mistake] = f"{quote(self.top)} {quote(path)} --from {quote(start)}"
+                    self.commands[mistake] = command
         return letters[chosen]
 
     def section(self):
