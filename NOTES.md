@@ -12,8 +12,7 @@
 
 ## Rules that must always hold
 1. I'm graded only on an answer that the real file system confirmed after I replied.
-2. If a question's files change while I think, it's withdrawn, and counts neither for nor against
-me.
+2. If a question's files change while I think, it's withdrawn, and counts neither for nor against me.
 3. I'm told that I have a misunderstanding only if it predicts exactly the answer that I gave.
 4. No two choices are the same, in their words or as two names for one file.
 5. Exactly one choice is right, and at least one wrong choice is where a known mistake leads.
