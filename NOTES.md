@@ -1,14 +1,12 @@
 # Notes
 
 ## Open questions about the spec
-- **When is a mistake "left untested"?** A saved question has already tested its mistakes once, so
-  this is taken to be about today's drill. If no new question could show a mistake, a saved one may:
-  once in a drill, or as often as the drill follows that mistake up. Otherwise a student who had
-  used up a mistake's questions could never be found to have corrected it.
-- **Is a record in the tree if a link there only leads out to it?** It's taken not to be, since
-  writing it changes nothing in the tree. So `T/out/ana` is accepted if `out` leads outside T.
-- **May a record have a second hard link, if part of the tree can't be read?** It's refused, since
-  that link might be in the unread part.
+- **How should `--short` write two choices that would read the same?** `srv/app/run` and
+  `home/app/run` are both `the file …/app/run`, against rule 4, and dropping one would break rule 15.
+  So just those choices keep more names, as few as tell them apart: `…/srv/app/run` and
+  `…/home/app/run`. The verdict's answer has its choice's words.
+- **Should `explain --short` tell such answers apart too?** They aren't choices, so it keeps to two
+  names, as a route's steps do. A mistake's answer can then read just like the true one.
 
 ## Rules that must always hold
 1. I'm graded only on an answer that the real file system confirmed after I replied.
@@ -27,6 +25,8 @@
     and no withdrawn question.
 13. `report` says of a student just what their own summary would.
 14. Nothing but the record is ever written, and never in the practice tree.
+15. `--short` changes only how places are written. The same seed and replies give me the same
+    questions, grades, summary and record with it as without.
 
 ## Other rules
 - The common mistakes are the seven in README.md's table, and no others.
@@ -76,6 +76,12 @@
   once one of them has been singled out.
 - After two questions running on a likely mistake, the drill takes a turn on something else.
 - Names are shown as bash would need them typed. Pipes, sockets and devices are called files.
+- With `--short`, which only `drill` and `explain` take, a place in the tree is `…/` and its last two
+  names. The tree's own name counts, but none above it does. A place that would lose no name stays
+  whole, as does one above the tree. The `…/` goes outside any quotes.
+- `--short` applies to the choices, a verdict's answer, the places that steps speak of, even missing
+  ones, and `explain`'s "From" line and answers. It doesn't apply to a question's listing, working
+  folder or path, links' targets, a route's left column, withdrawals or standard error.
 - With `--record`, each graded answer is saved before its verdict. If that fails, the answer gets no
   verdict and doesn't count, and the drill prints its summary and exits with 2. It also fails if the
   record has been removed, moved, replaced, cut, added to or linked into the tree during the drill.
@@ -86,11 +92,17 @@
   tree, isn't a regular file, isn't a record, can't be read and written, or is in use by another
   drill. A missing one is created, even through a link or if no question follows, but not its
   folder.
+- A record isn't in the tree if a link there only leads out to it, so `T/out/ana` is accepted if
+  `out` leads outside T.
+- A record with a second hard link is refused if part of the tree can't be read, since that link
+  might be in the unread part.
 - The choice of questions and the findings take the saved answers and then today's as one long
   drill, across trees. A saved answer keeps the meaning that it had when it was graded. `-n` and
   "You got" count today's alone.
 - A saved question is asked again only to test a mistake that no new one can, or if no new one is
   left. A question is a working folder and a path, so those of a moved or copied tree are new. Only
   this drill's sample is searched for new ones.
+- Whether a mistake is left untested is about today's drill. If no new question could show it, a
+  saved one may: once in a drill, or as often as the drill follows that mistake up.
 - `report` lists a record once, under the first of its names. It prints the table even if every file
   was skipped. Its commands are for bash, and end with `-- PATH` if PATH begins with a dash.
