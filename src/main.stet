@@ -14,7 +14,7 @@ import ./record_files { Record, Unusable }
 import ./reports
 import ./routes
 import ./trees { Identity, Tree }
-import ./wording
+import ./wording { Style }
 
 // Nothing on disk is ever changed but a drill's record.
 claim never uses files except [
@@ -70,6 +70,7 @@ data Drill {
 
 data Explain {
   from: TypedPath = ".",  // the working folder, as a path from the tree's top
+  short: Bool,            // write each place in the tree as …/ and its last two names
 }
 
 Command is cli.Cli
@@ -80,6 +81,10 @@ Explain is cli.Cli { from as "--from FOLDER" }
 type Refusal { message: Text }
 
 fn survey(folder: cli.File) -> Tree { disk.survey(io.real_path(folder.path())) }
+
+fn style_of(is_short: Bool) -> Style {
+  if is_short { wording.short } else { :whole }
+}
 
 fn drill(take tree: Tree, options: Drill) {
   // The one file that's opened for writing is the one that --record names.
@@ -122,13 +127,13 @@ fn describe(tree: Tree) {
   io.write_stdout(reports.survey(tree, confirmed, shut, disk.find_detours(tree)))
 }
 
-fn explain(tree: Tree, from: Str, path: Str) {
-  claim before reports.explanation(_, start, shown, _, truth) {
+fn explain(tree: Tree, from: Str, path: Str, style: Style) {
+  claim before reports.explanation(_, start, shown, _, truth, _) {
     last disk.find_doubt(start: start, path: shown, answer: truth) returned none
   }
 
   // The route is the one with no mistake, and each of its steps was checked.
-  claim before reports.explanation(_, start, _, steps, _) {
+  claim before reports.explanation(_, start, _, steps, _, _) {
     steps == routes.resolve(tree, start, path, none).steps
       and last disk.find_doubt(surveyed, _, _, _, watched) returned none
       and identical(surveyed, tree)
@@ -147,7 +152,7 @@ fn explain(tree: Tree, from: Str, path: Str) {
     fail Refusal { message: wording.doubt(doubt) }
   }
 
-  io.write_stdout(reports.explanation(tree, start, path, route.steps, truth))
+  io.write_stdout(reports.explanation(tree, start, path, route.steps, truth, style))
 }
 
 // Returns the exit code, since a file that's skipped doesn't stop the report.
@@ -174,7 +179,8 @@ fn run(command: Command) -> u8 {
   match command {
     :drill(folder, options) => drill(survey(folder), options)
     :survey(folder) => describe(survey(folder))
-    :explain(folder, path, options) => explain(survey(folder), options.from, path)
+    :explain(folder, path, options) =>
+      explain(survey(folder), options.from, path, style_of(options.short))
     :report(files) => return report(files)
   }
 

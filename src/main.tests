@@ -121,6 +121,93 @@ test "explain doesn't guess at what's outside the tree" with scenarios {
   })
 }
 
+fn with_practice_tree(scene: fn()) {
+  files: [(Str, [u8])] = [
+    ("practice/srv/releases/notes", ""),
+    ("practice/srv/releases/v2/app", ""),
+    ("practice/srv/releases/logs/today", ""),
+    ("practice/etc/app.conf", ""),
+    ("practice/my notes/week 1/it's here", ""),
+  ]
+  scenarios.run(main, autostart: false, files: files, scene)
+}
+
+test "explain --short writes each place by its last two names" with scenarios {
+  with_practice_tree(() => {
+    shown = run_command("explain practice srv/releases/v2/../notes --short")
+    expect shown.exit_code == 0 and shown.stderr == ""
+    expect shown.stdout == """
+      From …/practice:
+        srv       enters …/practice/srv
+        releases  enters …/srv/releases
+        v2        enters …/releases/v2
+        ..        climbs to …/srv/releases
+        notes     is the file …/releases/notes
+      That leads to the file …/releases/notes
+
+      """
+  })
+}
+
+test "explain --short shortens a failed step and the mistakes' answers" with scenarios {
+  with_practice_tree(() => {
+    shown = run_command("explain practice notes/../logs --from srv/releases --short")
+    expect shown.exit_code == 0 and shown.stderr == ""
+    expect shown.stdout == """
+      From …/srv/releases:
+        notes  is the file …/releases/notes
+        ..     fails, since …/releases/notes isn't a folder
+      That leads to an error: Not a directory
+      By canceling .. against the name before it:
+        the folder …/releases/logs
+      By letting .. or a final slash follow a file:
+        the folder …/releases/logs
+
+      """
+  })
+}
+
+test "explain --short counts the tree's own name, and shortens a missing place" with scenarios {
+  with_practice_tree(() => {
+    shown = run_command("explain practice ./../gone --from etc --short")
+    expect shown.exit_code == 0 and shown.stderr == ""
+    expect shown.stdout == """
+      From …/practice/etc:
+        .     stays in …/practice/etc
+        ..    climbs to …/practice
+        gone  fails, since there's no …/practice/gone
+      That leads to an error: No such file or directory
+
+      """
+  })
+}
+
+test "explain --short puts the ellipsis outside the quotes" with scenarios {
+  with_practice_tree(() => {
+    shown = run_command(`explain practice "week 1/it's here/" --from "my notes" --short`)
+    expect shown.exit_code == 0 and shown.stderr == ""
+    expect shown.stdout == """
+      From …/'practice/my notes':
+        'week 1'        enters …/'my notes/week 1'
+        'it'\\''s here'  is the file …/'week 1/it'\\''s here'
+        /               fails, since …/'week 1/it'\\''s here' isn't a folder
+      That leads to an error: Not a directory
+      By letting .. or a final slash follow a file:
+        the file …/'week 1/it'\\''s here'
+
+      """
+  })
+}
+
+test "survey and report don't take --short" with scenarios {
+  with_tree(() => {
+    write_file("ana", "")
+    refused = run_command("{each("survey /t", "report ana")} --short")
+    expect refused.exit_code == 2 and refused.stdout == ""
+    expect refused.stderr.contains("unknown option --short")
+  })
+}
+
 test "a drill grades as many answers as were asked for, and a seed repeats it" with scenarios {
   with_tree(() => {
     session = run_command("drill /t -n 3 --seed 1", input: "a\nwhat?\n\nB\nc\nd\n")

@@ -73,6 +73,15 @@ pub fn is_within(place: Str, folder: Str) -> Bool {
   place == folder or place.starts_with(child(folder, ""))
 }
 
+// Returns a place's last `count` names, or fewer if some of those are above `top`'s own name.
+// Returns none if that leaves no name out, or if the place isn't within `top`.
+pub fn last_names(place: Str, top: Str, count: Size) -> Text? {
+  if not is_within(place, top) { return none }
+  whole = names(place)
+  left_out = max(whole.size - count, names(top).size - 1)
+  if left_out > 0 { whole[left_out..].join("/") } else { none }
+}
+
 // Returns the shortest relative path from a folder to a place, which passes through no link.
 pub fn path_between(folder: Str, place: Str) -> Text {
   (from, to) = (names(folder), names(place))

@@ -22,6 +22,22 @@ test after_first_climb {
   "/.."          => none
 }
 
+test last_names {
+  "/k/t/a/b/c", "/k/t", 2 => "b/c"
+  "/k/t/a/b/c", "/k/t", 3 => "a/b/c"
+  "/k/t/a/b/c", "/k/t", 9 => "t/a/b/c"
+  "/k/t/a", "/k/t", 2     => "t/a"
+  "/k/t", "/k/t", 2       => "t"
+  "/h/j/k", "/h/j/k/t", 2 => none
+  "/k/tt/a", "/k/t", 2    => none
+  "/t/a/b", "/t", 2       => "a/b"
+  "/t/a", "/t", 2         => none
+  "/t", "/t", 2           => none
+  "/a/b/c", "/", 2        => "b/c"
+  "/a/b", "/", 2          => none
+  "/", "/", 2             => none
+}
+
 test path_between {
   "/a", "/a/b/c"   => "b/c"
   "/a/b", "/a/c/d" => "../c/d"

@@ -71,15 +71,15 @@ spec fn differ(tree: Tree, one: Choice, other: Choice) -> Bool {
 }
 
 spec fn are_labeled(tree: Tree, choices: [Choice]) -> Bool {
-  every choice in choices { choice.label == wording.answer(tree, choice.answer) }
+  every choice in choices { choice.label == wording.answer(tree, choice.answer, :whole) }
 }
 
 spec fn has_words_for(tree: Tree, choices: [Choice], answer: Answer) -> Bool {
-  any choice in choices { choice.label == wording.answer(tree, answer) }
+  any choice in choices { choice.label == wording.answer(tree, answer, :whole) }
 }
 
 fn choice_of(tree: Tree, answer: Answer) -> Choice {
-  Choice { answer, label: wording.answer(tree, answer) }
+  Choice { answer, label: wording.answer(tree, answer, :whole) }
 }
 
 // Adds a choice at a random position, unless there's one like it already.

@@ -7,7 +7,7 @@ import ./puzzles { Puzzle }
 import ./quoting { quoted }
 import ./routes { Answer, Step }
 import ./trees { Tree }
-import ./wording
+import ./wording { Style }
 
 pub fn survey(
   tree: Tree,
@@ -79,13 +79,20 @@ fn in_byte_order<T: Copy>(by_place: Map<Place, T>) -> List<MapEntry<Place, T>> {
 }
 
 // Shows a path's true route and answer, and then each mistake that would lead somewhere else.
-pub fn explanation(tree: Tree, start: Str, path: Str, steps: [Step], truth: Answer) -> Text {
-  var text = "From {quoted(start)}:\n{wording.route(steps)}"
-  text += "That leads to {wording.answer(tree, truth)}\n"
+pub fn explanation(
+  tree: Tree,
+  start: Str,
+  path: Str,
+  steps: [Step],
+  truth: Answer,
+  style: Style,
+) -> Text {
+  var text = "From {wording.place(tree, start, style)}:\n{wording.route(tree, steps, style)}"
+  text += "That leads to {wording.answer(tree, truth, style)}\n"
   for mistake in Mistake.all {
     misread = routes.resolve(tree, start, path, mistake).answer else continue
     if misread != truth {
-      text += "By {mistake.title}:\n  {wording.answer(tree, misread)}\n"
+      text += "By {mistake.title}:\n  {wording.answer(tree, misread, style)}\n"
     }
   }
 

@@ -73,8 +73,9 @@ pub fn verdict(tree: Tree, response: Response) -> Text {
   // Whatever the student chose, it opens with the grade, the true answer and the true route.
   spec asked = response.puzzle
   spec grade = if response.answer == asked.truth { "Right." } else { "No." }
-  spec truth = wording.answer(tree, asked.truth)
-  spec true_route = wording.route(routes.resolve(tree, asked.start, asked.path, none).steps)
+  spec truth = wording.answer(tree, asked.truth, :whole)
+  spec true_route =
+    wording.route(tree, routes.resolve(tree, asked.start, asked.path, none).steps, :whole)
   claim result.starts_with("{grade} Linux gives {truth}\n\n{true_route}\n")
 
   claim before lesson(mistake) { response.blamed().has(mistake) }
@@ -83,9 +84,9 @@ pub fn verdict(tree: Tree, response: Response) -> Text {
   }
 
   puzzle = response.puzzle
-  route = wording.route(routes.resolve(tree, puzzle.start, puzzle.path).steps)
+  route = wording.route(tree, routes.resolve(tree, puzzle.start, puzzle.path).steps, :whole)
   var text = if response.is_right() { "Right." } else { "No." }
-  text += " Linux gives {wording.answer(tree, puzzle.truth)}\n\n{route}\n"
+  text += " Linux gives {wording.answer(tree, puzzle.truth, :whole)}\n\n{route}\n"
   if response.is_right() { return text }
 
   blamed = response.blamed()

@@ -7,13 +7,26 @@ import ./quoting { quoted }
 import ./routes { Answer, Step }
 import ./trees { Tree }
 
+// How a place in the tree is written.
+pub type Style = whole | last_names(count: Size)
+
+pub const short: Style = :last_names(2)
+
+pub fn place(tree: Tree, given: Str, style: Style) -> Text {
+  if style is :last_names(count) and places.last_names(given, tree.top, count) is some(kept) {
+    return "…/{quoted(kept)}"
+  }
+
+  quoted(given)
+}
+
 // The errors are worded as a student will meet them in a shell.
-pub fn answer(tree: Tree, given: Answer) -> Text {
+pub fn answer(tree: Tree, given: Answer, style: Style) -> Text {
   match given {
-    :place(place) => match tree.entry(place).kind {
-      :folder => "the folder {quoted(place)}"
-      :file => "the file {quoted(place)}"
-      :link(_) => "the link {quoted(place)} itself"
+    :place(end) => match tree.entry(end).kind {
+      :folder => "the folder {place(tree, end, style)}"
+      :file => "the file {place(tree, end, style)}"
+      :link(_) => "the link {place(tree, end, style)} itself"
     }
     :missing => "an error: No such file or directory"
     :not_folder => "an error: Not a directory"
@@ -22,28 +35,28 @@ pub fn answer(tree: Tree, given: Answer) -> Text {
 }
 
 // Has a line for each step. The steps of a link's target are indented below the link.
-pub fn route(steps: [Step]) -> Text {
+pub fn route(tree: Tree, steps: [Step], style: Style) -> Text {
   rows: List<List<Text>> = steps.map(step => {
-    ["{"  ".repeat(step.depth + 1)}{quoted(step.word)}", action(step)]
+    ["{"  ".repeat(step.depth + 1)}{quoted(step.word)}", action(tree, step, style)]
   })
 
   unicode.format_table(rows, [:left, :left])
 }
 
-fn action(step: Step) -> Text {
-  place = quoted(step.place)
+fn action(tree: Tree, step: Step, style: Style) -> Text {
+  here = place(tree, step.place, style)
   match step.move {
     :restart => "is absolute, so the route starts again there"
-    :stay => "stays in {place}"
-    :climb => "climbs to {place}"
-    :enter => "enters {place}"
-    :find_file => "is the file {place}"
+    :stay => "stays in {here}"
+    :climb => "climbs to {here}"
+    :enter => "enters {here}"
+    :find_file => "is the file {here}"
     :follow(target) if target.starts_with("/") => "is a link to {quoted(target)}"
     :follow(target) =>
-      "is a link to {quoted(target)}, read from {quoted(places.parent(step.place))}"
-    :missing => "fails, since there's no {place}"
-    :not_folder => "fails, since {place} isn't a folder"
-    :circle => "is {place} again, so the links go round in a circle"
+      "is a link to {quoted(target)}, read from {place(tree, places.parent(step.place), style)}"
+    :missing => "fails, since there's no {here}"
+    :not_folder => "fails, since {here} isn't a folder"
+    :circle => "is {here} again, so the links go round in a circle"
     :too_many_links => "fails, since Linux follows at most {routes.max_links} links"
   }
 }
@@ -54,7 +67,7 @@ pub fn score(history: [Response]) -> Text {
 
 pub fn doubt(given: Doubt) -> Text {
   match given {
-    :changed(place) => "{quoted(place)} has changed"
+    :changed(file) => "{quoted(file)} has changed"
     :kernel_disagrees => "Linux doesn't give the answer that the survey predicts"
     :unreadable(reason) => "the answer couldn't be confirmed ({reason})"
   }

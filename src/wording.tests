@@ -2,8 +2,9 @@ import system
 import ./trees { Entry, Identity, Kind }
 import ./samples
 
-fn last_action(path: Str) -> Text {
-  action(routes.resolve(samples.classroom(), "/t/home", path).steps.last() else panic("no steps"))
+fn last_action(path: Str, style: Style = :whole) -> Text {
+  tree = samples.classroom()
+  action(tree, routes.resolve(tree, "/t/home", path).steps.last() else panic("no steps"), style)
 }
 
 // A route that fails ends by saying where, and why.
@@ -14,6 +15,21 @@ test last_action {
 }
 
 expect last_action("live/../../home/".repeat(41)) == "fails, since Linux follows at most 40 links"
+
+expect last_action("loop", short) == "is …/home/loop again, so the links go round in a circle"
+
+fn short_place(given: Str) -> Text { place(Tree { top: "/home/o'kim/practice" }, given, short) }
+
+// Only the names that are kept decide the quotes.
+test short_place {
+  "/home/o'kim/practice/srv/releases/notes" => "…/releases/notes"
+  "/home/o'kim/practice/etc"                => "…/practice/etc"
+  "/home/o'kim/practice"                    => "…/practice"
+  "/home/o'kim"                             => `'/home/o'\''kim'`
+  "/home/o'kim/practice/my notes/week 1"    => "…/'my notes/week 1'"
+  "/home/o'kim/practice/a/\u{1b}[2J"        => `…/$'a/\x1b[2J'`
+  "/home/o'kim/practice/…/a"                => `…/$'\xe2\x80\xa6/a'`
+}
 
 expect doubt(:changed("/t/a\nb")) == `$'/t/a\nb' has changed`
 
@@ -44,5 +60,6 @@ test "different answers have different words, however odd the names" {
     }
   }
 
-  expect Set.of(answers.map(given => answer(tree, given))).size == answers.size
+  style = each(Style.whole, Style.last_names(1))
+  expect Set.of(answers.map(given => answer(tree, given, style))).size == answers.size
 }
