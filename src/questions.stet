@@ -4,12 +4,12 @@ import ./places { Place }
 import ./puzzles { Puzzle }
 import ./routes { Answer }
 import ./trees { Tree }
-import ./wording
+import ./wording { Style }
 
 // A question has more choices than this only if its readings give more answers.
 const usual_choices = 4
 
-pub data Choice { answer: Answer, label: Text }
+pub data Choice { answer: Answer, style: Style, label: Text }
 
 pub type Question {
   pub readonly puzzle: Puzzle,
@@ -18,6 +18,7 @@ pub type Question {
   pub readonly watched: List<Place>,
 }
 
+// The choices are picked by their whole places, so no style can change which are offered.
 pub fn Question.new(tree: Tree, puzzle: Puzzle, edit rng: Rng) -> Question {
   proved require puzzle.has_no_alias(tree)
   claim result.puzzle == puzzle
@@ -30,7 +31,7 @@ pub fn Question.new(tree: Tree, puzzle: Puzzle, edit rng: Rng) -> Question {
   claim every wrong in puzzle.misreadings { has_words_for(tree, result.choices, wrong.answer) }
 
   watched = puzzle.files(tree)
-  var choices: List<Choice> = [choice_of(tree, puzzle.truth)]
+  var choices: List<Choice> = [choice_of(tree, puzzle.truth, :whole)]
   for index, wrong in puzzle.misreadings {
     invariant every done in puzzle.misreadings[..index] {
       has_words_for(tree, choices, done.answer)
@@ -49,6 +50,27 @@ pub fn Question.new(tree: Tree, puzzle: Puzzle, edit rng: Rng) -> Question {
   }
 
   Question { puzzle, choices, watched }
+}
+
+// Writes the same choices in a style. Any that would then read the same keep more names, as few as
+// tell them apart. That ends, since different places in a tree differ below its top.
+pub fn Question.restyle(edit self, tree: Tree, style: Style) {
+  var choices = @choices.map(choice => choice_of(tree, choice.answer, style))
+  while choices.any(choice => has_twin(choice, choices)) {
+    choices = choices.map(choice => {
+      if has_twin(choice, choices) {
+        choice_of(tree, choice.answer, choice.style.longer())
+      } else {
+        choice
+      }
+    })
+  }
+
+  @choices = choices
+}
+
+fn has_twin(choice: Choice, choices: [Choice]) -> Bool {
+  choices.any(other => other.label == choice.label and other.answer != choice.answer)
 }
 
 // No two choices read the same, give the same answer or name the same file.
@@ -71,15 +93,17 @@ spec fn differ(tree: Tree, one: Choice, other: Choice) -> Bool {
 }
 
 spec fn are_labeled(tree: Tree, choices: [Choice]) -> Bool {
-  every choice in choices { choice.label == wording.answer(tree, choice.answer, :whole) }
+  every choice in choices {
+    choice.label == wording.answer(tree, choice.answer, choice.style)
+  }
 }
 
 spec fn has_words_for(tree: Tree, choices: [Choice], answer: Answer) -> Bool {
   any choice in choices { choice.label == wording.answer(tree, answer, :whole) }
 }
 
-fn choice_of(tree: Tree, answer: Answer) -> Choice {
-  Choice { answer, label: wording.answer(tree, answer, :whole) }
+fn choice_of(tree: Tree, answer: Answer, style: Style) -> Choice {
+  Choice { answer, style, label: wording.answer(tree, answer, style) }
 }
 
 // Adds a choice at a random position, unless there's one like it already.
@@ -91,7 +115,7 @@ fn offer(edit choices: List<Choice>, tree: Tree, answer: Answer, edit rng: Rng) 
   claim has_words_for(tree, choices, answer)
     or any other in old choices { other.answer.is_same(answer, tree) }
 
-  choice = choice_of(tree, answer)
+  choice = choice_of(tree, answer, :whole)
   if choices.any(other => other.label == choice.label or other.answer.is_same(answer, tree)) {
     return
   }

@@ -51,3 +51,43 @@ test "what a question shows is enough to answer it, rightly or under any mistake
     expect Puzzle.of(shown, puzzle.start, puzzle.path) == puzzle
   }
 }
+
+// The short labels of some choices, in the tree /t/k. One that ends with a slash is a folder.
+fn short_labels(names: [Str]) -> List<Text> {
+  var tree = samples.tree_of(names.map(name => "k/{name}").map(line => line[..]))
+  tree.top = "/t/k"
+  answers = names.map(name => Answer.place("/t/k/{name.trim_suffix("/")}"))
+  var question = classic_question(0)
+  question.choices = answers.map(answer => choice_of(tree, answer, :whole))
+  question.restyle(tree, wording.short)
+  question.choices.map(choice => choice.label)
+}
+
+test "only choices that would read the same keep more names, and as few as tell them apart" {
+  expect short_labels(["x/a/b/f", "y/a/b/f", "y/c/b/f", "y/a/b/g"])
+    == ["the file …/x/a/b/f", "the file …/y/a/b/f", "the file …/c/b/f", "the file …/b/g"]
+}
+
+test "a file and a folder with the same last names already read differently" {
+  expect short_labels(["x/a/b", "y/a/b/"]) == ["the file …/a/b", "the folder …/a/b"]
+}
+
+test "a folder that's named as the tree is can be told from it, with no name from above" {
+  expect short_labels(["f", "k/f", "k/k/f"])
+    == ["the file …/k/f", "the file …/k/k/f", "the file …/k/k/k/f"]
+}
+
+test "short choices are the same answers in the same order, and no two read alike" (seed: u16) {
+  var rng = random.new(seed)
+  tree = samples.random_tree(edit rng)
+  for puzzle in candidates.find_puzzles(tree, edit rng).first_items(30) {
+    whole = Question.new(tree, puzzle, edit rng)
+    var short = copy whole
+    short.restyle(tree, wording.short)
+    expect short.choices.map(choice => choice.answer) == whole.choices.map(choice => choice.answer)
+    expect Set.of(short.choices.map(choice => choice.label)).size == whole.choices.size
+
+    short.restyle(tree, :whole)
+    expect short == whole
+  }
+}

@@ -12,6 +12,13 @@ pub type Style = whole | last_names(count: Size)
 
 pub const short: Style = :last_names(2)
 
+pub fn Style.longer(self) -> Style {
+  match self {
+    :whole => :whole
+    :last_names(count) => :last_names(count + 1)
+  }
+}
+
 pub fn place(tree: Tree, given: Str, style: Style) -> Text {
   if style is :last_names(count) and places.last_names(given, tree.top, count) is some(kept) {
     return "…/{quoted(kept)}"
