@@ -11,12 +11,12 @@ import ./questions { Choice, Question }
 import ./record_files { Record }
 import ./screens { Reply }
 import ./trees { Tree }
-import ./wording
+import ./wording { Style }
 
 pub data NoQuestions {}
 
 // Goes on until `count` answers are graded, the student stops, or there's nothing left to ask.
-pub fn run(take tree: Tree, count: Int, take rng: Rng, take record: Record?) {
+pub fn run(take tree: Tree, count: Int, take rng: Rng, take record: Record?, style: Style) {
   // No question comes up twice, however often the tree is surveyed.
   claim before screens.question(_, next, _, _) {
     every screens.question(_, earlier, _, _) returned _ {
@@ -43,7 +43,7 @@ pub fn run(take tree: Tree, count: Int, take rng: Rng, take record: Record?) {
   var drill = Drill { tree, pool, rng, saved: record?.earlier else [] }
 
   // A student keeps their results even if the tree is taken away partway through, or a save fails.
-  drill.ask_all(count, record) catch e {
+  drill.ask_all(count, record, style) catch e {
     io.write_stdout(screens.summary(drill.saved, drill.today, drill.withdrawn))
     fail e
   }
@@ -69,13 +69,13 @@ type Drill {
   claim every puzzle in @pool { not @used.has((puzzle.start, puzzle.path)) }
   claim puzzles.are_distinct(@pool)
 
-fn Drill.ask_all(edit self, count: Int, take record: Record?) {
-  claim before screens.verdict(_, response) {
+fn Drill.ask_all(edit self, count: Int, take record: Record?, style: Style) {
+  claim before screens.verdict(_, _, response, _) {
     last take_answer returned outcome and outcome == :confirmed(response)
   }
 
   // Each verdict that a student sees is for the answer that has just been saved.
-  claim before screens.verdict(_, response) {
+  claim before screens.verdict(_, _, response, _) {
     if (old record) is not none { last Record.save(response: response) returned _ }
   }
 
@@ -95,7 +95,7 @@ fn Drill.ask_all(edit self, count: Int, take record: Record?) {
     invariant (record is none) == (old record is none)
     invariant if record is not none { Record.save.calls.size == screens.verdict.calls.size }
 
-    question = @next_question() else {
+    var question = @next_question() else {
       if @has_asked {
         io.write_stdout("There are no more questions to ask about this tree.\n")
       }
@@ -103,6 +103,7 @@ fn Drill.ask_all(edit self, count: Int, take record: Record?) {
       return
     }
 
+    question.restyle(@tree, style)
     if not @has_asked { io.write_stdout(screens.introduction) }
     @has_asked = true
     io.write_stdout(screens.question(@tree, question, @today.size + 1, count))
@@ -111,7 +112,7 @@ fn Drill.ask_all(edit self, count: Int, take record: Record?) {
       :confirmed(response) => {
         if edit record is some(kept) { kept.save(@tree, response) }
         @today.push(response)
-        io.write_stdout(screens.verdict(@tree, response))
+        io.write_stdout(screens.verdict(@tree, question, response, style))
       }
       :withdrawn(doubt) => {
         @withdrawn += 1

@@ -66,6 +66,7 @@ data Drill {
   questions: Count = 10,  // how many answers to grade
   seed: u64?,             // repeat a drill, given the same tree, record and answers
   record: cli.File?,      // one student's record, to go on from and to save each answer in
+  short: Bool,            // write each place in the tree as …/ and its last two names
 }
 
 data Explain {
@@ -92,11 +93,12 @@ fn drill(take tree: Tree, options: Drill) {
     options.record is some(file) and identical(path, file.path())
   }
 
-  claim before drills.run(_, _, _, record) { (record is none) == (options.record is none) }
+  claim before drills.run(_, _, _, record, _) { (record is none) == (options.record is none) }
 
   seed = options.seed else Random.bytes(8).load_le64(0)
   record = if options.record is some(file) { some(Record.open(tree, file)) } else { none }
-  drills.run(tree, options.questions, random.new(seed), record) catch drills.NoQuestions(_) {
+  style = style_of(options.short)
+  drills.run(tree, options.questions, random.new(seed), record, style) catch drills.NoQuestions(_) {
     fail Refusal { message: "no question could be set and confirmed. Try `pathdrill survey`" }
   }
 }

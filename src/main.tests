@@ -392,6 +392,48 @@ test "a new record changes nothing that a drill prints, and gets each answer" wi
   })
 }
 
+test "--short changes no question, grade, summary or record" with scenarios {
+  with_tree(() => {
+    io.make_folders("/t/home/app")
+    io.save("/t/home/app/run", "")
+    (seed, input) = (each(0..3), "a\nb\nc\nd\n".repeat(5))
+    whole = run_command("drill /t -n 20 --seed {seed} --record ana", input: input).stdout
+    short = run_command("drill /t -n 20 --seed {seed} --record twin --short", input: input).stdout
+    expect saved_in("ana").size == 20 and read_file("ana") == read_file("twin")
+    expect short.contains("…/") and short.lines().size == whole.lines().size
+    for index, line in short.lines() {
+      original = whole.lines()[index]
+      match line.cut_text("…/") {
+        (before, some(after)) =>
+          expect original.starts_with("{before}/t/") and original.ends_with(after)
+        (_, none) => expect line == original
+      }
+    }
+  })
+}
+
+test "--short leaves a withdrawal's place whole" with scenarios {
+  with_tree(() => {
+    student = start_command("drill /t/srv/app --short")
+    wait_for_prompt(student, 1)
+    io.save("/t/srv/app/run", "new")
+    student.type_text("a\nq\n")
+    expect student.wait_for_exit(1m) == 0
+    expect student.stdout().contains("withdrawn, since /t/srv/app/run has changed.\n")
+  })
+}
+
+test "--short leaves a message's place whole" with scenarios {
+  with_tree(() => {
+    student = start_command("drill /t/srv/app --short")
+    wait_for_prompt(student, 1)
+    io.remove_tree("/t/srv/app")
+    student.type_text("a\n")
+    expect student.wait_for_exit(1m) == 2
+    expect student.stderr() == "pathdrill: \"/t/srv/app\": no such file or folder\n"
+  })
+}
+
 test "a drill counts its own answers, and then all of the record's, from any tree" with scenarios {
   with_tree(() => {
     first = run_command("drill /t/home -n 2 --record ana", input: "a\nb\n").stdout

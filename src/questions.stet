@@ -52,6 +52,10 @@ pub fn Question.new(tree: Tree, puzzle: Puzzle, edit rng: Rng) -> Question {
   Question { puzzle, choices, watched }
 }
 
+pub fn Question.right_choice(self) -> Choice {
+  @choices.first_where(choice => choice.answer == @puzzle.truth) else panic("one choice is right")
+}
+
 // Writes the same choices in a style. Any that would then read the same keep more names, as few as
 // tell them apart. That ends, since different places in a tree differ below its top.
 pub fn Question.restyle(edit self, tree: Tree, style: Style) {

@@ -6,7 +6,7 @@ import ./questions { Choice, Question }
 import ./quoting { quoted }
 import ./routes
 import ./trees { Tree }
-import ./wording
+import ./wording { Style }
 
 pub const introduction = """
   Each question shows the part of the tree that it needs, and -> marks a symbolic link.
@@ -67,15 +67,16 @@ pub fn parse_reply(line: [u8], choices: [Choice]) -> Reply? {
   none
 }
 
-pub fn verdict(tree: Tree, response: Response) -> Text {
+// The answer has its choice's words, so that it can't be taken for another choice.
+pub fn verdict(tree: Tree, posed: Question, response: Response, style: Style) -> Text {
   proved require response.puzzle.is_about(tree)
 
   // Whatever the student chose, it opens with the grade, the true answer and the true route.
   spec asked = response.puzzle
   spec grade = if response.answer == asked.truth { "Right." } else { "No." }
-  spec truth = wording.answer(tree, asked.truth, :whole)
+  spec truth = wording.answer(tree, asked.truth, posed.right_choice().style)
   spec true_route =
-    wording.route(tree, routes.resolve(tree, asked.start, asked.path, none).steps, :whole)
+    wording.route(tree, routes.resolve(tree, asked.start, asked.path, none).steps, style)
   claim result.starts_with("{grade} Linux gives {truth}\n\n{true_route}\n")
 
   claim before lesson(mistake) { response.blamed().has(mistake) }
@@ -84,9 +85,9 @@ pub fn verdict(tree: Tree, response: Response) -> Text {
   }
 
   puzzle = response.puzzle
-  route = wording.route(tree, routes.resolve(tree, puzzle.start, puzzle.path).steps, :whole)
+  route = wording.route(tree, routes.resolve(tree, puzzle.start, puzzle.path).steps, style)
   var text = if response.is_right() { "Right." } else { "No." }
-  text += " Linux gives {wording.answer(tree, puzzle.truth, :whole)}\n\n{route}\n"
+  text += " Linux gives {posed.right_choice().label}\n\n{route}\n"
   if response.is_right() { return text }
 
   blamed = response.blamed()

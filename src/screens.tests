@@ -35,8 +35,14 @@ test "a link's target is quoted like any other name" {
   tree = samples.tree_of(["\t", "far -> /t/\t", "near -> ./\t"])
   (path, target) = each(("far", `$'/t/\t'`), ("near", `$'./\t'`))
   puzzle = Puzzle.of(tree, "/t", path) else panic("no puzzle")
-  expect question(tree, Question.new(tree, puzzle, edit rng), 1, 1).contains(" -> {target}\n")
-  expect verdict(tree, Response { puzzle, answer: :missing }).contains("is a link to {target}")
+  asked = Question.new(tree, puzzle, edit rng)
+  expect question(tree, asked, 1, 1).contains(" -> {target}\n")
+  expect verdict(
+    tree,
+    asked,
+    Response { puzzle, answer: :missing },
+    each(Style.whole, wording.short),
+  ).contains("is a link to {target}")
 }
 
 test "the prompt ends at the last choice's letter" {
@@ -55,7 +61,7 @@ test "a reply is one of the letters on offer, in either case" {
 }
 
 fn verdict_on(answer: Answer) -> Text {
-  verdict(samples.classroom(), Response { puzzle: classic().puzzle, answer })
+  verdict(samples.classroom(), classic(), Response { puzzle: classic().puzzle, answer }, :whole)
 }
 
 const what_linux_does = """
@@ -99,6 +105,21 @@ test "every verdict has Linux's answer and route, whatever the student chose" {
 
 
     """
+}
+
+test "a short verdict has its choice's words, though the route keeps to two names" {
+  var rng = random.new(0)
+  tree = samples.classroom()
+  puzzle = Puzzle.of(tree, "/t/home", "live/../app/run") else panic("no puzzle")
+  var asked = Question.new(tree, puzzle, edit rng)
+  asked.restyle(tree, wording.short)
+  screen = question(tree, asked, 1, 1)
+  expect screen.contains(") the file …/srv/app/run\n")
+    and screen.contains(") the file …/home/app/run\n")
+
+  text = verdict(tree, asked, Response { puzzle, answer: :place("/t/home/app/run") }, wording.short)
+  expect text.starts_with("No. Linux gives the file …/srv/app/run\n")
+  expect text.contains("  run    is the file …/app/run\n")
 }
 
 fn named_after(answer: Answer) -> List<Mistake> {
