@@ -1,0 +1,147 @@
+#!/usr/bin/env python3
+"""Compares what $PROGRAM prints with --short and without, by a plain model of the short names."""
+import os
+import random
+import re
+import shlex
+import subprocess
+from collections import Counter
+from pathlib import Path
+
+import kernel
+from misreadings import CANCELS, read
+from sessions import output_of, play
+
+MAKE_TREE = os.path.join(os.path.dirname(__file__), "../demo/make-tree.sh")
+PLACE = r"('/[^']*'|/[^\s:]*)"
+ANSWER = rf"(the (?:file|folder|link) ){PLACE}(.*)"
+SPEAKS_OF_A_PLACE = (
+    r"(^From |the (?:file|folder|link) |stays in |climbs to |enters |read from "
+    rf"|fails, since (?:there's no )?|  is ){PLACE}"
+)
+seen = Counter()
+
+
+def shorten(top, quoted, count=2):
+    place = Path(shlex.split(quoted)[0])
+    if not place.is_relative_to(top):
+        seen["above the tree"] += 1
+        return quoted
+    kept = place.relative_to(Path(top).parent).parts[-count:]
+    return quoted if kept == place.parts[1:] else "…/" + shlex.quote("/".join(kept))
+
+
+def short_line(top, line):
+    return re.sub(SPEAKS_OF_A_PLACE, lambda found: found[1] + shorten(top, found[2]), line)
+
+
+def short_choice(top, label, labels):
+    """A choice keeps two names, or else the fewest that tell it from all the others."""
+
+    def words(label, count):
+        return re.sub(ANSWER, lambda it: it[1] + shorten(top, it[2], count) + it[3], label)
+
+    count = 2
+    while [words(other, count) for other in labels].count(words(label, count)) > 1:
+        count += 1
+    seen[f"{count} names"] += 1
+    return words(label, count)
+
+
+def short_transcript(top, transcript):
+    expected = ""
+    for screen in re.split(r"(?m)^(?=Question \d)", transcript):
+        labels = re.findall(r"(?m)^  [a-h]\) (.*)", screen)
+        for line in screen.splitlines():
+            if found := re.fullmatch(r"(  [a-h]\) |.* Linux gives )(.*)", line):
+                expected += f"{found[1]}{short_choice(top, found[2], labels)}\n"
+            else:
+                expected += f"{short_line(top, line)}\n"
+    return expected
+
+
+def drill_both_ways(top, replies, *options):
+    """Returns the transcripts without --short and with it. Their records have to be the same."""
+    whole = output_of("drill", top, *options, f"--record={top}.whole", replies=replies)
+    short = output_of("drill", top, *options, f"--record={top}.short", "--short", replies=replies)
+    assert Path(f"{top}.whole").read_bytes() == Path(f"{top}.short").read_bytes(), top
+    assert short == short_transcript(top, whole), (whole, short)
+    for screen in short.split("Your answer ("):
+        labels = re.findall(r"(?m)^  [a-h]\) (.*)", screen)
+        assert len(set(labels)) == len(labels), screen
+    return whole, short
+
+
+def test_ana_in_the_demo_tree():
+    subprocess.run(["sh", MAKE_TREE, "practice"], check=True)
+    top, replies = os.path.realpath("practice"), []
+
+    def ana(question):
+        answer = re.escape(read(question.start, question.path, CANCELS)[0])
+        replies.append(re.search(rf"(?m)^  ([a-h])\) {answer}$", question.screen)[1])
+        return replies[-1]
+
+    play(top, 10, ana, seed=1)
+    whole, short = drill_both_ways(top, "\n".join(replies) + "\n", "--seed", "1")
+    assert "You got 4 of 10 right.\n" in whole and "You got 4 of 10 right.\n" in short, short
+
+    listing = whole.split("Question 2 of 10\n")[1].split("Your working folder")[0]
+    expected = f"""\
+{listing}Your working folder is {shlex.quote(f"{top}/home/ana/logs")}
+What do you get if you open  ../app/../logs
+
+  a) the folder …/releases/logs
+  b) the folder …/ana/logs
+  c) an error: No such file or directory
+  d) the link …/srv/current itself
+
+Your answer (a-d, or q to stop):\x20
+No. Linux gives the folder …/releases/logs
+
+  ..            climbs to …/home/ana
+  app           is a link to ../../srv/current, read from …/home/ana
+    ..          climbs to …/practice/home
+    ..          climbs to …/practice
+"""
+    assert replies[1] == "b" and short.split("Question 2 of 10\n")[1].startswith(expected), short
+
+    shown = output_of("explain", top, "home/ana/stable", "--short")
+    target = shlex.quote(f"{top}/srv/releases/v1")
+    assert f"  is a link to {target}\n    {shlex.quote(top)}  is absolute" in shown, shown
+    assert shown.endswith("""\
+That leads to the folder …/releases/v1
+By reading an absolute target as a relative one:
+  an error: No such file or directory
+By stopping at a link that ends the path:
+  the link …/ana/stable itself
+"""), shown
+
+
+def test_random_trees():
+    for seed in range(60):
+        rng = random.Random(seed)
+        os.mkdir(f"class {seed}")
+
+        # The folders in the tree are named a, b and c too.
+        top = kernel.make_tree(rng, f"class {seed}/{rng.choice(['a', 'my tree'])}")
+        replies = "".join(f"{rng.choice('abcd')}\n" for _ in range(40))
+        drill_both_ways(top, replies, "-n", "40", "--seed", str(seed))
+
+        for _ in range(15):
+            way_in = rng.choice(["", "", f"../{os.path.basename(top)}/"])
+            command = [os.environ["PROGRAM"], "explain", top]
+            command += [f"{way_in}a/{kernel.random_path(rng, top, 4)}"]
+            whole, short = [
+                subprocess.run(command + options, capture_output=True, text=True, timeout=60)
+                for options in [[], ["--short"]]
+            ]
+            expected = [short_line(top, line) for line in whole.stdout.splitlines()]
+            assert short.stdout.splitlines() == expected, (whole, short)
+            assert (short.returncode, short.stderr) == (whole.returncode, whole.stderr), short
+            seen["explained"] += short.returncode == 0
+    assert all(seen[kind] >= 5 for kind in ["3 names", "4 names", "above the tree"]), seen
+    assert seen["explained"] > 600, seen
+
+
+test_ana_in_the_demo_tree()
+test_random_trees()
