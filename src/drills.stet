@@ -74,6 +74,13 @@ fn Drill.ask_all(edit self, count: Int, take record: Record?, style: Style) {
     last take_answer returned outcome and outcome == :confirmed(response)
   }
 
+  // However its places are written, a question reaches the screen with no two choices alike.
+  claim before screens.question(tree, shown, _, _) {
+    questions.are_distinct(tree, shown.choices)
+      and questions.are_labeled(tree, shown.choices, style)
+      and shown.has_right_choice()
+  }
+
   // Each verdict that a student sees is for the answer that has just been saved.
   claim before screens.verdict(_, _, response, _) {
     if (old record) is not none { last Record.save(response: response) returned _ }
@@ -130,6 +137,10 @@ fn Drill.next_question(edit self) -> Question? {
 
   claim before planning.pick(_, saved, today, _) { saved == old @saved and today == old @today }
   claim if succeeds and result is some(question) { question.puzzle.is_about(@tree) }
+  claim if succeeds and result is some(question) {
+    questions.are_distinct(@tree, question.choices) and question.has_right_choice()
+  }
+
   claim if succeeds and result is some(question) and question.puzzle.truth is :place(place) {
     last disk.refusal_to_open(place) returned none
   }

@@ -25,7 +25,7 @@ pub fn Question.new(tree: Tree, puzzle: Puzzle, edit rng: Rng) -> Question {
   claim result.watched == puzzle.files(tree)
   claim are_distinct(tree, result.choices)
   claim result.choices.any(choice => choice.answer == puzzle.truth)
-  claim are_labeled(tree, result.choices)
+  claim are_labeled(tree, result.choices, :whole)
 
   // Wherever a mistake leads, a choice has the words for that.
   claim every wrong in puzzle.misreadings { has_words_for(tree, result.choices, wrong.answer) }
@@ -52,15 +52,37 @@ pub fn Question.new(tree: Tree, puzzle: Puzzle, edit rng: Rng) -> Question {
   Question { puzzle, choices, watched }
 }
 
+pub spec fn Question.has_right_choice(self) -> Bool {
+  any choice in @choices { choice.answer == @puzzle.truth }
+}
+
 pub fn Question.right_choice(self) -> Choice {
+  proved require @has_right_choice()
+  claim @choices.has(result) and result.answer == @puzzle.truth
+
   @choices.first_where(choice => choice.answer == @puzzle.truth) else panic("one choice is right")
 }
 
 // Writes the same choices in a style. Any that would then read the same keep more names, as few as
 // tell them apart. That ends, since different places in a tree differ below its top.
 pub fn Question.restyle(edit self, tree: Tree, style: Style) {
+  claim @puzzle == old @puzzle and @watched == old @watched
+  claim have_same_answers(@choices, old @choices)
+  claim are_labeled(tree, @choices, style)
+  claim if are_distinct(tree, old @choices) { are_distinct(tree, @choices) }
+
+  // The style is followed exactly unless two choices would read the same.
+  claim if (old @choices).all_distinct(choice => wording.answer(tree, choice.answer, style)) {
+    every choice in @choices { choice.style == style }
+  }
+
   var choices = @choices.map(choice => choice_of(tree, choice.answer, style))
   while choices.any(choice => has_twin(choice, choices)) {
+    invariant have_same_answers(choices, @choices) and are_labeled(tree, choices, style)
+    invariant if @choices.all_distinct(choice => wording.answer(tree, choice.answer, style)) {
+      every choice in choices { choice.style == style }
+    }
+
     choices = choices.map(choice => {
       if has_twin(choice, choices) {
         choice_of(tree, choice.answer, choice.style.longer())
@@ -77,8 +99,13 @@ fn has_twin(choice: Choice, choices: [Choice]) -> Bool {
   choices.any(other => other.label == choice.label and other.answer != choice.answer)
 }
 
+spec fn have_same_answers(choices: [Choice], others: [Choice]) -> Bool {
+  choices.size == others.size
+    and every i in 0..choices.size { choices[i].answer == others[i].answer }
+}
+
 // No two choices read the same, give the same answer or name the same file.
-spec fn are_distinct(tree: Tree, choices: [Choice]) -> Bool {
+pub spec fn are_distinct(tree: Tree, choices: [Choice]) -> Bool {
   every i in 0..choices.size {
     every j in 0..choices.size {
       if i != j { differ(tree, choices[i], choices[j]) }
@@ -96,9 +123,11 @@ spec fn differ(tree: Tree, one: Choice, other: Choice) -> Bool {
       and x.identity == y.identity)
 }
 
-spec fn are_labeled(tree: Tree, choices: [Choice]) -> Bool {
+// Each choice has its own answer's words, and they're whole unless short ones were asked for.
+pub spec fn are_labeled(tree: Tree, choices: [Choice], style: Style) -> Bool {
   every choice in choices {
     choice.label == wording.answer(tree, choice.answer, choice.style)
+      and (choice.style is :whole) == (style is :whole)
   }
 }
 
@@ -114,7 +143,7 @@ fn choice_of(tree: Tree, answer: Answer, style: Style) -> Choice {
 fn offer(edit choices: List<Choice>, tree: Tree, answer: Answer, edit rng: Rng) {
   claim if are_distinct(tree, old choices) { are_distinct(tree, choices) }
   claim every kept in old choices { choices.has(kept) }
-  claim if are_labeled(tree, old choices) { are_labeled(tree, choices) }
+  claim if are_labeled(tree, old choices, :whole) { are_labeled(tree, choices, :whole) }
   claim every choice in choices { choice.answer == answer or (old choices).has(choice) }
   claim has_words_for(tree, choices, answer)
     or any other in old choices { other.answer.is_same(answer, tree) }

@@ -70,6 +70,8 @@ pub fn parse_reply(line: [u8], choices: [Choice]) -> Reply? {
 // The answer has its choice's words, so that it can't be taken for another choice.
 pub fn verdict(tree: Tree, posed: Question, response: Response, style: Style) -> Text {
   proved require response.puzzle.is_about(tree)
+  proved require posed.puzzle == response.puzzle and posed.has_right_choice()
+  proved require questions.are_labeled(tree, posed.choices, style)
 
   // Whatever the student chose, it opens with the grade, the true answer and the true route.
   spec asked = response.puzzle
