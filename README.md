@@ -13,24 +13,29 @@ to confirm the mistake, tell it from another, or look for a new one.
     tmp/pathdrill drill tmp/practice --record tmp/ana  # go on from Ana's answers, and add to them
     tmp/pathdrill report tmp/ana tmp/ben               # what each student gets wrong
 
-`explain` shows one path, for going over it in class. With the tree's own path shortened:
+`explain` shows one path, for going over it in class. For a projector, it and `drill` take `--short`,
+which writes a place in the tree as `…/` and its last two names:
 
-    From …/srv:
-      current     is a link to releases/v2, read from …/srv
+    From …/practice/srv:
+      current     is a link to releases/v2, read from …/practice/srv
         releases  enters …/srv/releases
-        v2        enters …/srv/releases/v2
+        v2        enters …/releases/v2
       ..          climbs to …/srv/releases
-      notes       is the file …/srv/releases/notes
-    That leads to the file …/srv/releases/notes
+      notes       is the file …/releases/notes
+    That leads to the file …/releases/notes
     By canceling .. against the name before it:
       the file …/srv/notes
+
+Two choices that would then read the same keep more names, and so does a verdict that gives one of
+them. Steps and `explain`'s answers don't, so two different places can read the same there. Below, T
+stands for the tree's whole path.
 
 A question's right answer is an error, or a regular file or a folder that you may open for reading.
 So run `survey` as a student would. It names the files that no question can end at, and the links
 that get no questions because they leave the tree and come back, as they do through a linked /home:
 
-    No question ends at …/etc/app.conf: permission denied.
-    …/home/ana/stable leaves the tree and comes back to …/srv/releases/v1. Link straight there to get questions on it.
+    No question ends at T/etc/app.conf: permission denied.
+    T/home/ana/stable leaves the tree and comes back to T/srv/releases/v1. Link straight there to get questions on it.
 
 Questions are built around a sample of each sort of link. So a few links to readable files can be
 missed among very many of the same sort to private ones, and `survey` may then ask for a link that's
@@ -55,7 +60,7 @@ command for going over the latest answer behind a likely one, and then counts st
 
     ana: 4 of 10 right.
       Likely (6 of 6): canceling .. against the name before it
-        pathdrill explain … current/../notes --from …/srv
+        pathdrill explain T current/../notes --from T/srv
 
     Mistake                                               Tested  Likely  Possible  Since corrected
     canceling .. against the name before it                    1       1         0                0
@@ -112,7 +117,11 @@ Proved, with where each proof stops:
 - A mistake is "likely" only if it predicted at least two answers, one of them alone. One that alone
   predicted an answer is always among the findings. The rest of the weighing is only tested.
 - No two of a question's choices have the same words, are the same answer or name the same inode,
-  and the right answer is among them.
+  and the right answer is among them. That holds with `--short` too, where choices are lengthened
+  until their words differ. That this ends is only tested.
+- Shortening a question keeps its path, its files and its choices' answers, in their order. No choice
+  is lengthened unless two would read the same, and without `--short` none is shortened. Which names
+  are kept, and that the rest of a drill is the same either way, are only tested.
 - Some mistake gets each question wrong, and wherever a mistake leads, a choice has the words for
   that. That different answers never have the same words is only tested.
 - No drill asks about the same path from the same working folder twice, even after a new survey.
@@ -152,6 +161,8 @@ Only tested, by the scripts in test/, in random trees on the real disk:
 - detours.py compares the links that `survey` names with the kernel's own steps.
 - classes.py drills classes across trees, and compares whole reports with the students' summaries
   and the model of the mistakes.
+- short.py compares whole drills and explanations, with `--short` and without, by a model of the short
+  names. The two records have to be the same, byte for byte.
 
 demo.py tries the demo's tree. records.py tries refused records, a killed drill, a limit on a file's
 size, and a report's commands in bash. Those two, access.py and detours.py give up root's right to
