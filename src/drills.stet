@@ -24,6 +24,13 @@ pub fn run(take tree: Tree, count: Int, take rng: Rng, take record: Record?, sty
     }
   }
 
+  // However its places are written, a question reaches the screen with no two choices alike.
+  claim before screens.question(drawn, shown, _, _) {
+    questions.are_distinct(drawn, shown.choices)
+      and questions.are_labeled(drawn, shown.choices, style)
+      and shown.has_right_choice()
+  }
+
   // The reply is taken for the question that's on the screen, and the survey that it was drawn
   // from.
   claim before take_answer(surveyed, question, _) {
@@ -72,13 +79,6 @@ type Drill {
 fn Drill.ask_all(edit self, count: Int, take record: Record?, style: Style) {
   claim before screens.verdict(_, _, response, _) {
     last take_answer returned outcome and outcome == :confirmed(response)
-  }
-
-  // However its places are written, a question reaches the screen with no two choices alike.
-  claim before screens.question(tree, shown, _, _) {
-    questions.are_distinct(tree, shown.choices)
-      and questions.are_labeled(tree, shown.choices, style)
-      and shown.has_right_choice()
   }
 
   // Each verdict that a student sees is for the answer that has just been saved.

@@ -94,6 +94,7 @@ fn drill(take tree: Tree, options: Drill) {
   }
 
   claim before drills.run(_, _, _, record, _) { (record is none) == (options.record is none) }
+  claim before drills.run(_, _, _, _, given) { (given is :whole) == (not options.short) }
 
   seed = options.seed else Random.bytes(8).load_le64(0)
   record = if options.record is some(file) { some(Record.open(tree, file)) } else { none }
