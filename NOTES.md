@@ -2,8 +2,8 @@
 
 ## Open questions about the spec
 - **How should `--short` write two choices that would read the same?** `srv/app/run` and
-  `home/app/run` are both `the file …/app/run`, against rule 4, and dropping one would break rule 15.
-  So just those choices keep more names, as few as tell them apart: `…/srv/app/run` and
+  `home/app/run` are both `the file …/app/run`, against rule 4, and dropping one would break rule
+  15. So just those choices keep more names, as few as tell them apart: `…/srv/app/run` and
   `…/home/app/run`. The verdict's answer has its choice's words.
 - **Should `explain --short` tell such answers apart too?** They aren't choices, so it keeps to two
   names, as a route's steps do. A mistake's answer can then read just like the true one.
@@ -76,9 +76,9 @@
   once one of them has been singled out.
 - After two questions running on a likely mistake, the drill takes a turn on something else.
 - Names are shown as bash would need them typed. Pipes, sockets and devices are called files.
-- With `--short`, which only `drill` and `explain` take, a place in the tree is `…/` and its last two
-  names. The tree's own name counts, but none above it does. A place that would lose no name stays
-  whole, as does one above the tree. The `…/` goes outside any quotes.
+- With `--short`, which only `drill` and `explain` take, a place in the tree is `…/` and its last
+  two names. The tree's own name counts, but none above it does. A place that would lose no name
+  stays whole, as does one above the tree. The `…/` goes outside any quotes.
 - `--short` applies to the choices, a verdict's answer, the places that steps speak of, even missing
   ones, and `explain`'s "From" line and answers. It doesn't apply to a question's listing, working
   folder or path, links' targets, a route's left column, withdrawals or standard error.

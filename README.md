@@ -13,8 +13,8 @@ to confirm the mistake, tell it from another, or look for a new one.
     tmp/pathdrill drill tmp/practice --record tmp/ana  # go on from Ana's answers, and add to them
     tmp/pathdrill report tmp/ana tmp/ben               # what each student gets wrong
 
-`explain` shows one path, for going over it in class. For a projector, it and `drill` take `--short`,
-which writes a place in the tree as `…/` and its last two names:
+`explain` shows one path, for going over it in class. For a projector, it and `drill` take
+`--short`, which writes a place in the tree as `…/` and its last two names:
 
     From …/practice/srv:
       current     is a link to releases/v2, read from …/practice/srv
@@ -119,9 +119,9 @@ Proved, with where each proof stops:
 - No two of a question's choices have the same words, are the same answer or name the same inode,
   and the right answer is among them. That holds with `--short` too, where choices are lengthened
   until their words differ. That this ends is only tested.
-- Shortening a question keeps its path, its files and its choices' answers, in their order. No choice
-  is lengthened unless two would read the same, and without `--short` none is shortened. Which names
-  are kept, and that the rest of a drill is the same either way, are only tested.
+- Shortening a question keeps its path, its files and its choices' answers, in their order. No
+  choice is lengthened unless two would read the same, and without `--short` none is shortened.
+  Which names are kept, and that the rest of a drill is the same either way, are only tested.
 - Some mistake gets each question wrong, and wherever a mistake leads, a choice has the words for
   that. That different answers never have the same words is only tested.
 - No drill asks about the same path from the same working folder twice, even after a new survey.
@@ -161,8 +161,8 @@ Only tested, by the scripts in test/, in random trees on the real disk:
 - detours.py compares the links that `survey` names with the kernel's own steps.
 - classes.py drills classes across trees, and compares whole reports with the students' summaries
   and the model of the mistakes.
-- short.py compares whole drills and explanations, with `--short` and without, by a model of the short
-  names. The two records have to be the same, byte for byte.
+- short.py compares whole drills and explanations, with `--short` and without, by a model of the
+  short names. The two records have to be the same, byte for byte.
 
 demo.py tries the demo's tree. records.py tries refused records, a killed drill, a limit on a file's
 size, and a report's commands in bash. Those two, access.py and detours.py give up root's right to
