@@ -2,8 +2,8 @@
 
 ## Open questions about the spec
 - **How should `--short` write two choices that would read the same?** `srv/app/run` and
-  `home/app/run` are both `the file …/app/run`, against rule 4, and dropping one would break rule
-  15. So just those choices keep more names, as few as tell them apart: `…/srv/app/run` and
+  `home/app/run` are both `the file …/app/run`, against rule 4, and dropping one would break
+  rule 15. So just those choices keep more names, as few as tell them apart: `…/srv/app/run` and
   `…/home/app/run`. The verdict's answer has its choice's words.
 - **Should `explain --short` tell such answers apart too?** They aren't choices, so it keeps to two
   names, as a route's steps do. A mistake's answer can then read just like the true one.
