@@ -81,71 +81,83 @@ that has a second hard link costs a new survey for each answer, in case that lin
 | lets `..` or a final slash follow a file | `file/` and `file/..` to work |
 
 ## What's proved, and what's only tested
-Proved, with where each proof stops:
-- A verdict is given only after a check that began after the student's reply, in which the file
-  system gave the expected answer and every name that the question watches was as surveyed. That
-  covers whether it exists, its kind, inode, device, mode, owner and group, and its time of last
-  change, or for a folder its time of creation. Spelling the paths for the system calls, reading a
-  link's target and a time of creation, and recognizing "too many links" are only tested.
-- A question whose answer is a place is asked, or counted by `survey`, only after that place was
-  found to open. A verdict on it is given only after that was found again, after the reply. That
-  means that it opened as a regular file, or that it's a folder which Linux says this user may read.
-- Each file that the survey found is either among those that no question ends at, with the reason
-  that trying it gave, or it opened. The wording and order of those lines are only tested.
-- Each link that the survey found, and whose route was found to leave the tree, is listed if Linux
-  brings it back, with the place that Linux gave. No other link is. Finding whether a route leaves,
-  and the wording and order of those lines, are only tested.
-- A question watches its working folder, the place of every step that the resolver takes in any
-  reading, and the folders above those. Finding the folder above a place is only tested.
-- `explain` shows an answer and a route only after such a check of that answer and that route's
-  steps. The mistakes' answers that it lists come from the survey alone. `survey` counts a question
-  only after the file system has given its answer.
-- The search for a question takes at most one new survey, however busy the tree is. A withdrawal
-  may bring one more before it.
-- For today's drill, the summary is given only confirmed answers, and no more than were graded, so a
-  withdrawn question can't count. That every graded answer is counted, that the earlier ones are the
-  record's, and the sums, are only tested.
-- The reply is taken for the latest question, and a letter picks the choice at its position. That
-  the screen shows each choice beside its letter is only tested.
-- A verdict opens with the right grade, the confirmed answer, and the route that the resolver takes
-  with no mistake, whatever the student chose. That the resolver agrees with Linux about each step
-  is only tested.
-- Every question's answers come from the latest survey. A verdict or the summary gives a mistake's
-  lesson only if the path, read under that mistake, leads to exactly an answer that the student
-  chose. A right answer is blamed on nothing. That the resolver reads each mistake as the table says
-  is only tested.
-- A mistake is "likely" only if it predicted at least two answers, one of them alone. One that alone
-  predicted an answer is always among the findings. The rest of the weighing is only tested.
-- No two of a question's choices have the same words, are the same answer or name the same inode,
-  and the right answer is among them. That holds with `--short` too, where choices are lengthened
-  until their words differ. That this ends is only tested.
-- Shortening a question keeps its path, its files and its choices' answers, in their order. No
-  choice is lengthened unless two would read the same, and without `--short` none is shortened.
-  Which names are kept, and that the rest of a drill is the same either way, are only tested.
+Three limits apply to all the proofs:
+- They're about which answers and routes are picked. Putting those into words and printing them is
+  only tested: that a choice or a verdict names the right place, whole or short, that a route's
+  steps are shown in order, and that each choice is beside its letter.
+- The program works out each *reading* of a path: the true one, and one for each mistake. That the
+  true one takes Linux's steps, and that the others follow the table above, is only tested.
+- They don't say that any question is found, or that the program always finishes and never crashes.
+
+No rule below rests on an assertion at run time.
+
+### Proved of questions
+- No two choices have the same words, are the same answer or are two names for one file. The right
+  answer is among them. Both hold with `--short` too.
 - Some mistake gets each question wrong, and wherever a mistake leads, a choice has the words for
-  that. That different answers never have the same words is only tested.
+  that. That different answers never have the same words, when written whole, is only tested.
+- Shortening a question keeps its path, its files and its choices' answers, in their order. If no
+  two choices would read the same, none is lengthened. Which are lengthened otherwise, which names
+  are kept, and that the rest of a drill is the same either way, are only tested.
 - No drill asks about the same path from the same working folder twice, even after a new survey.
-- With a record, each verdict comes after its answer's line was added and synced. Only confirmed
-  answers are saved, once each, and a save never cuts the file below the end of its last whole line
-  as that was found. An answer's JSON reads back as that answer. Finding that end, splitting a
-  record into lines, and taking back a save that fails are only tested.
-- A saved question is picked only if no new one is left in the drill's sample, or none that could
-  show one of its mistakes and isn't put off. One is picked rather than none. That it's picked when
-  a mistake needs it, and no more often, is only tested.
-- `report` and the summary get their findings from the same function, over all the answers that
-  they're handed, in order. Loading those, and `report`'s lines, commands and table, are only
-  tested.
-- The program changes files only by the four calls that add to a record, which the compiler checks,
-  though Linux may update access times. Only `drill` opens a file for that, and only the one that
-  `--record` names. It's opened, and each answer written, only after a check found it to be outside
-  the tree. That the check finds every route and name is only tested, and not with a real mount.
+- A saved question is picked only if the drill's sample has no new one left, or no new one for one
+  of the mistakes that it tests. For the latter, questions whose files keep changing don't count. A
+  saved question is picked rather than none. That it's picked when a mistake needs it, and no more
+  often, is only tested.
+- The search for a question takes at most one new survey, however busy the tree is. A withdrawal
+  may bring one more before it. That the drill then uses the new survey is only tested.
+
+### Proved of the check on disk
+- A verdict is given only after a check that began after the student's reply. In it, Linux gave the
+  expected answer, and each of the question's files was as in the survey that the question came
+  from. Spelling the paths for Linux, and recognizing "too many links", are only tested.
+- A question's files include its working folder, every place on the way in any reading, and the
+  folders above those. Finding the folder above a place is only tested.
+- The check compares whether each exists, its kind, inode, device, mode, owner and group, and its
+  time of last change, or for a folder its time of creation. Reading a link's target and a time of
+  creation is only tested.
+- If the right answer is a place, it was found to open before the question was asked or counted by
+  `survey`, and again between the reply and the verdict. That means that it opened as a regular
+  file, or that it's a folder which Linux says this user may read.
+- `survey` counts a question only after Linux has given its answer.
+- `explain` shows an answer only after Linux has given it, and each place on its route was as
+  surveyed. The mistakes' answers, and the folder that `--from` names, come from the survey alone.
+
+### Proved of grades and findings
+- A reply is taken for the latest question, and a letter picks the choice at its position.
+- A verdict opens with the right grade, the confirmed answer and the true reading's route, whatever
+  the student chose.
+- Of today's answers, the summary gets only confirmed ones, and no more than were graded, so a
+  withdrawn question can't count. That every graded answer counts, and the sums, are only tested.
+- A verdict or the summary names a mistake only if its reading of a path leads to exactly the answer
+  that the student chose. A right answer is blamed on nothing. For an earlier drill's answers, the
+  readings are taken from the record, and aren't worked out again.
+- A mistake is "likely" only if it predicted at least two answers, one of which no other mistake
+  predicted. A mistake that was the only one to predict some answer is always among the findings.
+  The rest of the weighing is only tested.
+- `report` and the summary work out the same findings from the same answers. Loading the answers,
+  and `report`'s commands and table, are only tested.
+
+### Proved of files and records
+- The program changes files only by the four calls that add to a record, though Linux may update
+  access times. Only `drill` opens a file for that, and only the one that `--record` names.
+- A record is opened, and each answer written, only after a check found it to be outside the tree.
+  That the check finds every way into the tree is only tested, and not with a real mount.
+- Once the code that asks the questions has a record, each verdict comes after a write for that
+  answer was synced to disk. Only confirmed answers are saved, once each. That it's handed the
+  record, and that the line it writes holds the answer, are only tested.
+- A save never cuts the file below where its last whole line was found to end, and an answer's JSON
+  reads back as that answer. Finding that end, splitting a record into lines, and taking back a save
+  that fails are only tested.
 - The program reaches files only by the calls that src/main.stet lists, and a plain open isn't one.
-  The compiler checks this too. That none of them opens a pipe or waits for one is only tested.
+  That none of them opens a pipe or waits for one is only tested.
+- The search for files that no question can end at returns just those that wouldn't open, each with
+  the reason. The search for links that leave the tree returns just those that Linux brings back,
+  each with the place that it gave. Finding whether a link leaves, and that `survey` runs both
+  searches on the whole tree and prints what they find, are only tested.
 
-The proofs stop at the values and text that are handed to the code that prints. They don't say that
-any question is found, or that the program never panics. No rule rests on an assertion at run time.
-
-Only tested, by the scripts in test/, in random trees on the real disk:
+### Only tested
+The scripts in test/ use random trees on the real disk:
 - routes.py compares all that `explain` prints with the kernel's own steps, and with a separate
   model of the mistakes.
 - verdicts.py does the same for the listings, choices, verdicts and summaries of whole drills.
@@ -177,6 +189,7 @@ Also only tested:
 - That extra slashes or a leading `./`, in a path or a target, change no reading's answer.
 - The survey and its report, and the quoting of odd names.
 
+### What the check on disk can miss
 The check is a series of system calls and takes no lock, so it can miss a change that's made in the
 instant between it and the verdict. It compares what it sees with the survey, so it also misses a
 change that leaves those details as they were, such as a name that's added and removed again, or a
