@@ -1,0 +1,53 @@
+#!/usr/bin/env python3
+"""Checks which mistakes $PROGRAM follows up, for students who keep a record of several drills."""
+import os
+import re
+import shutil
+import subprocess
+
+from misreadings import ABSOLUTE_AS_RELATIVE, CANCELS, read
+from sessions import expert, output_of, play
+
+MAKE_TREE = os.path.join(os.path.dirname(__file__), "../demo/make-tree.sh")
+
+
+def demo_tree(name):
+    subprocess.run(["sh", MAKE_TREE, name], check=True)
+    return os.path.realpath(name)
+
+
+def student_who_makes(*mistakes):
+    """She answers by the first of her mistakes that gets the question wrong."""
+
+    def student(question):
+        truth, *readings = [read(question.start, question.path, it)[0] for it in [None, *mistakes]]
+        answer = next((reading for reading in readings if reading != truth), truth)
+        return re.search(rf"^  (.)\) {re.escape(answer)}$", question.screen, re.M)[1]
+
+    return student
+
+
+def standings(record):
+    found = re.findall(r"^  (\S.*) \(\d+ of \d+\): (.*)", output_of("report", record), re.M)
+    return {mistake: standing for standing, mistake in found}
+
+
+def test_a_slip_that_the_new_tree_cant_test():
+    one, two = demo_tree("one"), demo_tree("two")
+    os.remove("two/home/ana/stable")
+    os.remove("two/srv/releases/v2/config")
+    output_of("drill", one, "--seed", "2", "--record", "ana", replies="\n".join("bdadbdcabd"))
+    before = {CANCELS: "Likely", ABSOLUTE_AS_RELATIVE: "Possible"}
+    assert standings("ana") == before, standings("ana")
+    shutil.copy("ana", "learned")
+
+    for seed in range(1, 6):
+        transcript = play(two, 10, student_who_makes(CANCELS), seed, "ana")
+        assert transcript.count("\nNo. Linux gives") >= 5, transcript
+        assert standings("ana") == before, standings("ana")
+
+        play(two, 10, expert, seed, "learned")
+        assert standings("learned") == before | {CANCELS: "Since corrected"}, standings("learned")
+
+
+test_a_slip_that_the_new_tree_cant_test()
