@@ -164,3 +164,49 @@ test "a saved question tests a mistake whose new ones are all put off" {
   expect pick(pool, saved, today) == 1
   expect pick(pool, saved, today, Set.of([(pool[1].start, pool[1].path)])) == 0
 }
+
+// Answers that leave some mistakes likely and some possible, in a tree with every sort of link.
+fn record_with_slips(edit rng: random.Rng) -> List<Response> {
+  held = rng.sample(Mistake.all, 1 + rng.below(2))
+  var saved = drill(held, rng.below(100), 10)
+  for puzzle in candidates.find_puzzles(samples.classroom(), edit rng).first_items(rng.below(4)) {
+    saved.push(Response { puzzle, answer: puzzle.misreadings[0].answer })
+  }
+
+  saved
+}
+
+test "no three questions running ignore all of a student's mistakes that could be asked about" (
+  seed: u16,
+) {
+  var rng = random.new(seed)
+  saved = record_with_slips(edit rng)
+  var pool = candidates.find_puzzles(samples.random_tree(edit rng), edit rng)
+
+  // The questions on some mistakes keep changing, or else all the questions do.
+  restless = rng.sample(Mistake.all, [0, 1, 2, Mistake.all.size][rng.below(4)])
+  changing = pool.filter(puzzle => restless.any(mistake => puzzle.reveals(mistake)))
+  put_off = Set.of(changing.map(puzzle => (puzzle.start, puzzle.path)))
+
+  var today = List<Response>()
+  while today.size < 9 and pick(pool, saved, today, put_off) is some(at) {
+    history = saved + today
+    calm = pool.filter(puzzle => not put_off.has((puzzle.start, puzzle.path)))
+    on_offer = if calm.is_empty() { pool } else { calm }
+    open = diagnosis.findings(history)
+      .filter(found => found.standing != :overcome)
+      .map(found => found.mistake)
+      .filter(mistake => on_offer.any(puzzle => puzzle.reveals(mistake)))
+
+    puzzle = pool.swap_remove(at)
+    latest = history.last_items(2).map(past => past.puzzle) + [puzzle]
+    if today.size >= 2 and not open.is_empty() {
+      expect latest.any(asked => open.any(mistake => asked.reveals(mistake)))
+    }
+
+    today.push(Response {
+      puzzle,
+      answer: puzzle.answer_under(Mistake.all[rng.below(Mistake.all.size)]),
+    })
+  }
+}
