@@ -74,6 +74,8 @@
   half of those that could show it. It's "since corrected" if the last two of those were right, and
   otherwise "possible". An answer that several mistakes predict stops counting against the others
   once one of them has been singled out.
+- A mistake on which the drill has no question stays in the findings, and doesn't keep the others
+  from being followed up. Nor does one whose questions come last because they keep changing.
 - After two questions running on a likely mistake, the drill takes a turn on something else.
 - Names are shown as bash would need them typed. Pipes, sockets and devices are called files.
 - With `--short`, which only `drill` and `explain` take, a place in the tree is `…/` and its last

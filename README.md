@@ -178,11 +178,12 @@ The scripts in test/ use random trees on the real disk:
 
 demo.py tries the demo's tree. records.py tries refused records, a killed drill, a limit on a file's
 size, and a report's commands in bash. Those two, access.py and detours.py give up root's right to
-ignore modes.
+ignore modes. follow_up.py drills students who come back with a record.
 
 Also only tested:
 - The choice of questions. On a tree with every sort of link, simulated students with one mistake
-  are diagnosed in 10 questions, and those with two in 24.
+  are diagnosed in 10 questions, and those with two in 24. A mistake that a tree can't test doesn't
+  hold up the others.
 - That a record keeps every answer whose verdict was seen, and can still be used, after a simulated
   kill, power cut or disk error at each step of a drill, and that only one of several drills gets
   it.

@@ -34,11 +34,12 @@ pub fn pick(
 
   history = saved + today
   findings = diagnosis.findings(history)
-  suspects = to_follow_up(findings, history)
+  answered = Set.of(saved.map(past => (past.puzzle.start, past.puzzle.path)))
+  testable = testable_mistakes(pool, answered, put_off)
+  suspects = to_follow_up(findings.filter(found => testable.has(found.mistake)), history)
   held = findings.filter(found => found.standing != :overcome).map(found => found.mistake)
   times_tested = Mistake.all.map(mistake => history.count(past => is_fair_test(past, mistake)))
 
-  answered = Set.of(saved.map(past => (past.puzzle.start, past.puzzle.path)))
   worth_a_repeat = Mistake.all.filter(mistake => {
     (suspects.has(mistake) or not today.any(past => past.puzzle.reveals(mistake)))
       and not has_new_test(pool, mistake, answered, put_off)
@@ -95,6 +96,23 @@ fn has_new_test(
     puzzle.reveals(mistake)
       and not answered.has((puzzle.start, puzzle.path))
       and not put_off.has((puzzle.start, puzzle.path))
+  })
+}
+
+// The mistakes that the drill can ask about now. It doesn't get to a question that's put off while
+// it has a new one that isn't.
+fn testable_mistakes(
+  pool: [Puzzle],
+  answered: Set<(Place, Text)>,
+  put_off: Set<(Place, Text)>,
+) -> List<Mistake> {
+  are_put_off_reached =
+    not Mistake.all.any(mistake => has_new_test(pool, mistake, answered, put_off))
+  Mistake.all.filter(mistake => {
+    pool.any(puzzle => {
+      puzzle.reveals(mistake)
+        and (are_put_off_reached or not put_off.has((puzzle.start, puzzle.path)))
+    })
   })
 }
 
