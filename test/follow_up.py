@@ -5,7 +5,16 @@ import re
 import shutil
 import subprocess
 
-from misreadings import ABSOLUTE_AS_RELATIVE, CANCELS, read
+from misreadings import (
+    ABSOLUTE_AS_RELATIVE,
+    CANCELS,
+    FILE_AS_FOLDER,
+    FOLLOWS_ONE_LINK,
+    FROM_WORKING_FOLDER,
+    LINK_AS_FOLDER,
+    STOPS_AT_LINK,
+    read,
+)
 from sessions import expert, output_of, play
 
 MAKE_TREE = os.path.join(os.path.dirname(__file__), "../demo/make-tree.sh")
@@ -50,4 +59,18 @@ def test_a_slip_that_the_new_tree_cant_test():
         assert standings("learned") == before | {CANCELS: "Since corrected"}, standings("learned")
 
 
+def test_three_mistakes():
+    top = demo_tree("three")
+    students = {
+        "ben": [LINK_AS_FOLDER, STOPS_AT_LINK, FILE_AS_FOLDER],
+        "cy": [CANCELS, FROM_WORKING_FOLDER, FOLLOWS_ONE_LINK],
+    }
+    for record, mistakes in students.items():
+        for seed in range(1, 6):
+            play(top, 10, student_who_makes(*mistakes), seed, record)
+        found = standings(record)
+        assert all(found.get(mistake) in ["Likely", "Possible"] for mistake in mistakes), found
+
+
 test_a_slip_that_the_new_tree_cant_test()
+test_three_mistakes()
