@@ -32,6 +32,15 @@ pub fn pick(
     }
   }
 
+  // Unless there's a doubt to settle, the likely mistakes don't get a third question running
+  // between them while there's a new one that shows none of them.
+  spec known = diagnosis.findings(saved + today)
+  claim if is_due_a_turn(saved + today, known) and result is some(at) {
+    not shows_likely(pool[at], known) or every other in pool {
+      shows_likely(other, known) or is_among(other, saved) or put_off.has((other.start, other.path))
+    }
+  }
+
   history = saved + today
   findings = diagnosis.findings(history)
   answered = Set.of(saved.map(past => (past.puzzle.start, past.puzzle.path)))
@@ -83,6 +92,17 @@ spec fn is_among(puzzle: Puzzle, saved: [Response]) -> Bool {
   any past in saved {
     past.puzzle.start == puzzle.start and past.puzzle.path == puzzle.path
   }
+}
+
+spec fn is_due_a_turn(history: [Response], findings: [Finding]) -> Bool {
+  history.size >= 2
+    and shows_likely(history[history.size - 1].puzzle, findings)
+    and shows_likely(history[history.size - 2].puzzle, findings)
+    and every found in findings { found.standing != :possible }
+}
+
+spec fn shows_likely(puzzle: Puzzle, findings: [Finding]) -> Bool {
+  any found in findings { found.standing == :likely and puzzle.reveals(found.mistake) }
 }
 
 // A question that's put off doesn't count, since the drill may never get to it.

@@ -210,3 +210,19 @@ test "no three questions running ignore all of a student's mistakes that could b
     })
   }
 }
+
+test "five drills find all three of a student's mistakes" {
+  (first, second, third) = (each(Mistake.all), each(Mistake.all), each(Mistake.all))
+  if not (Int(first) < Int(second) < Int(third)) { return }
+  held: List<Mistake> = [first, second, third]
+
+  // Whoever stops at the first link never gets as far as the second.
+  if held.has(:stops_at_link) and held.has(:follows_one_link) { return }
+  var saved = List<Response>()
+  for seed in 1..=5 {
+    saved += drill_after(saved, samples.classroom(), held, seed, 10)
+  }
+
+  found = diagnosis.findings(saved).filter(finding => finding.standing != :overcome)
+  expect held.filter(mistake => not found.any(finding => finding.mistake == mistake)) == []
+}
