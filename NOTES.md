@@ -76,7 +76,10 @@
   once one of them has been singled out.
 - A mistake on which the drill has no question stays in the findings, and doesn't keep the others
   from being followed up. Nor does one whose questions come last because they keep changing.
-- After two questions running on a likely mistake, the drill takes a turn on something else.
+- After two questions running that could each show one of the likely mistakes, the drill takes a
+  turn on a question that none of them gets wrong, if it has a new one. A saved one that's due a
+  repeat may take that turn. Settling a possible mistake comes first, and a question whose files
+  keep changing still comes last.
 - Names are shown as bash would need them typed. Pipes, sockets and devices are called files.
 - With `--short`, which only `drill` and `explain` take, a place in the tree is `…/` and its last
   two names. The tree's own name counts, but none above it does. A place that would lose no name

@@ -104,6 +104,9 @@ No rule below rests on an assertion at run time.
   of the mistakes that it tests. For the latter, questions whose files keep changing don't count. A
   saved question is picked rather than none. That it's picked when a mistake needs it, and no more
   often, is only tested.
+- If no mistake is "possible", and the last two questions could each show a likely one, the next
+  shows none of the likely ones, so long as the sample has such a new question whose files don't
+  keep changing.
 - The search for a question takes at most one new survey, however busy the tree is. A withdrawal
   may bring one more before it. That the drill then uses the new survey is only tested.
 
@@ -182,8 +185,9 @@ ignore modes. follow_up.py drills students who come back with a record.
 
 Also only tested:
 - The choice of questions. On a tree with every sort of link, simulated students with one mistake
-  are diagnosed in 10 questions, and those with two in 24. A mistake that a tree can't test doesn't
-  hold up the others.
+  are diagnosed in 10 questions, those with two in 24, and those with three in five drills. One who
+  stops at a link can't also show that they follow only one. A mistake that a tree can't test
+  doesn't hold up the others.
 - That a record keeps every answer whose verdict was seen, and can still be used, after a simulated
   kill, power cut or disk error at each step of a drill, and that only one of several drills gets
   it.

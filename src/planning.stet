@@ -1,11 +1,11 @@
 // Chooses the next question from the answers so far.
-import ./diagnosis { Finding, Response }
+import ./diagnosis { Finding, Response, Standing }
 import ./mistakes { Mistake }
 import ./places { Place }
 import ./puzzles { Puzzle }
 
-// After this many questions running on one mistake, the drill takes a turn on something else, or a
-// student's second mistake would never be found.
+// After this many questions running on known mistakes, the drill takes a turn on something else, or
+// a student's other mistakes would never be found.
 const longest_run = 2
 
 const names_in_short_path = 4
@@ -44,8 +44,7 @@ pub fn pick(
   history = saved + today
   findings = diagnosis.findings(history)
   answered = Set.of(saved.map(past => (past.puzzle.start, past.puzzle.path)))
-  testable = testable_mistakes(pool, answered, put_off)
-  suspects = to_follow_up(findings.filter(found => testable.has(found.mistake)), history)
+  Aim { suspects, resting } = aim(findings, testable_mistakes(pool, answered, put_off), history)
   held = findings.filter(found => found.standing != :overcome).map(found => found.mistake)
   times_tested = Mistake.all.map(mistake => history.count(past => is_fair_test(past, mistake)))
 
@@ -60,6 +59,7 @@ pub fn pick(
     (
       is_new or worth_a_repeat.any(mistake => puzzle.reveals(mistake)),
       not put_off.has(question),
+      not resting.any(mistake => puzzle.reveals(mistake)),
       insight(puzzle, suspects, held),
       novelty(puzzle, times_tested, held),
       is_new,
@@ -83,6 +83,20 @@ pub fn pick(
   prove if best is some(at) and any other in pool { not answered.has((other.start, other.path)) } {
     not answered.has((pool[at].start, pool[at].path))
       or worth_a_repeat.any(mistake => pool[at].reveals(mistake))
+  }
+
+  prove if is_due_a_turn(history, findings) {
+    every other in pool {
+      resting.any(mistake => other.reveals(mistake)) == shows_likely(other, findings)
+    }
+  }
+
+  prove if best is some(at) and resting.any(mistake => pool[at].reveals(mistake)) {
+    every other in pool {
+      resting.any(mistake => other.reveals(mistake))
+        or answered.has((other.start, other.path))
+        or put_off.has((other.start, other.path))
+    }
   }
 
   best
@@ -141,20 +155,53 @@ fn is_fair_test(response: Response, mistake: Mistake) -> Bool {
   response.puzzle.reveals(mistake) and response.blamed().all(blamed => blamed == mistake)
 }
 
+// The mistakes that the next question should test, and those that it should leave alone.
+data Aim { suspects: List<Mistake>, resting: List<Mistake> = [] }
+
 // A doubt is settled before a mistake that's already known is practiced.
-fn to_follow_up(findings: [Finding], history: [Response]) -> List<Mistake> {
-  latest = history.last() else return []
-  var to_settle = List<Mistake>(), to_practice = List<Mistake>()
-  for Finding { mistake, standing, .. } in findings {
-    run = history.last_items(longest_run).count(past => past.puzzle.reveals(mistake))
-    match standing {
-      :possible => if run < longest_run or latest.blamed().has(mistake) { to_settle.push(mistake) }
-      :likely => if run < longest_run { to_practice.push(mistake) }
-      :overcome => {}
+fn aim(findings: [Finding], testable: [Mistake], history: [Response]) -> Aim {
+  claim if is_due_a_turn(history, findings) {
+    every mistake in Mistake.all {
+      result.resting.has(mistake)
+        == any found in findings { found.standing == :likely and found.mistake == mistake }
     }
   }
 
-  if to_settle.is_empty() { to_practice } else { to_settle }
+  latest = history.last() else return Aim { suspects: [] }
+  to_settle = with_standing(findings, :possible).filter(mistake => {
+    testable.has(mistake)
+      and (not has_had_a_run([mistake], history) or latest.blamed().has(mistake))
+  })
+
+  if not to_settle.is_empty() { return Aim { suspects: to_settle } }
+
+  // The likely mistakes rest together, or two of them would take each other's turns.
+  likely = with_standing(findings, :likely)
+  Aim {
+    suspects: likely.filter(
+      mistake => testable.has(mistake) and not has_had_a_run([mistake], history)
+    ),
+    resting: if has_had_a_run(likely, history) { likely } else { [] },
+  }
+}
+
+fn with_standing(findings: [Finding], standing: Standing) -> List<Mistake> {
+  claim every found in findings {
+    if found.standing == standing { result.has(found.mistake) }
+  }
+
+  claim every mistake in result {
+    any found in findings { found.standing == standing and found.mistake == mistake }
+  }
+
+  findings.filter(found => found.standing == standing).map(found => found.mistake)
+}
+
+// Whether each of the latest questions could show one of these mistakes.
+fn has_had_a_run(shown: [Mistake], history: [Response]) -> Bool {
+  history.size >= longest_run
+    and history.last_items(longest_run)
+      .all(past => shown.any(mistake => past.puzzle.reveals(mistake)))
 }
 
 // How much a puzzle would say about the suspects. Telling them apart comes first, then telling them

@@ -200,7 +200,11 @@ test "no three questions running ignore all of a student's mistakes that could b
 
     puzzle = pool.swap_remove(at)
     latest = history.last_items(2).map(past => past.puzzle) + [puzzle]
-    if today.size >= 2 and not open.is_empty() {
+
+    // Two questions on a likely mistake bring a turn on something else, even if they were its last.
+    likely = diagnosis.findings(history).filter(found => found.standing == :likely)
+    is_turn = latest[..2].all(asked => likely.any(found => asked.reveals(found.mistake)))
+    if today.size >= 2 and not open.is_empty() and not is_turn {
       expect latest.any(asked => open.any(mistake => asked.reveals(mistake)))
     }
 
