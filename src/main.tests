@@ -642,3 +642,69 @@ test "report keeps up with drills that are running" with scenarios {
     }
   })
 }
+
+// A record's line for a student who opened `current/..{ending}` from /p/srv.
+fn answer_line(ending: Str, is_right: Bool = false) -> Text {
+  (truth, canceled) =
+    (`{"place":"/p/srv/releases` + ending + `"}`, `{"place":"/p/srv` + ending + `"}`)
+  [
+    `{"top":"/p","response":{"puzzle":{"start":"/p/srv","path":"current/..` + ending + `",`,
+    `"truth":`
+      + truth
+      + `,"misreadings":[{"mistake":"cancels_parent","answer":`
+      + canceled
+      + `}]},`,
+    `"answer":` + (if is_right { truth } else { canceled }) + `}}`,
+  ].join("")
+}
+
+fn table_for_canceling(likely: Int, possible: Int) -> Text {
+  empty_table.replace(
+    "before it                    0       0         0",
+    "before it                    1       {likely}         {possible}",
+  )
+}
+
+test "an edited record keeps its whole answers, in a report and after a save" with scenarios {
+  with_tree(() => {
+    (notes, logs, right) = (answer_line("/notes"), answer_line("/logs"), answer_line("", true))
+    canceling = "canceling .. against the name before it\n"
+    likely = "{canceling}    pathdrill explain /p current/../logs --from /p/srv\n{table_for_canceling(1, 0)}"
+    (edited, report) = each(
+      ("%pathdrill record 1\n{notes}\n{logs}", "rec: 0 of 2 right.\n  Likely (2 of 2): {likely}"),
+      (
+        "%pathdrill record 1\r\n{notes}\r\n\r\n{right}\r\n{logs}\r\n\r\n",
+        "rec: 1 of 3 right.\n  Likely (2 of 3): {likely}",
+      ),
+      (
+        "%pathdrill record 1\n\n{notes}\n\n{logs.trim_suffix("\}")}",
+        "rec: 0 of 1 right.\n  Possible (1 of 1): {canceling}{table_for_canceling(0, 1)}",
+      ),
+    )
+    write_file("rec", edited)
+    expect run_command("report rec") == CommandResult { stdout: report }
+
+    before = saved_in("rec")
+    session = run_command("drill /t -n {each(1, 2)} --record rec", input: "a\na\n")
+    expect session.exit_code == 0 and saved_in("rec") == before + questions_in(session.stdout)
+  })
+}
+
+test "a record with a bad line is refused, with the number of the first" with scenarios {
+  with_tree(() => {
+    (notes, logs, right) = (answer_line("/notes"), answer_line("/logs"), answer_line("", true))
+    bad = "%pathdrill record 1\n{notes}\n\nabsent on Monday\n{logs}\nlate\n"
+    write_file("bad", bad)
+    write_file("rec", "%pathdrill record 1\n{right}\n\n")
+    stderr = "pathdrill: \"bad\": it isn't a record, or it's damaged at line 4\n"
+    expect run_command("report bad rec") == CommandResult {
+      exit_code: 2,
+      stdout: "rec: 1 of 1 right.\n{table_for_canceling(0, 0)}",
+      stderr,
+    }
+
+    expect run_command("drill /t --record bad", input: "a\n")
+      == CommandResult { exit_code: 2, stderr }
+    expect read_file("bad") == bad
+  })
+}
