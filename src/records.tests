@@ -70,3 +70,70 @@ test "other files aren't records" {
   )
   expect parse(other) is none
 }
+
+// A record of `count` answers as an editor might leave it, and where each answer ends.
+fn edited_record(count: Int, edit rng: random.Rng) -> (Text, List<Int>) {
+  line_ends = ["\n", "\r\n", "\n\n", "\r\n\r\n", "\n\r\n\n"]
+  var text = heading.trim_end() + line_ends[rng.below(line_ends.size)], ends = List<Int>()
+  for _ in 0..count {
+    text += json.encode(accented())
+    ends.push(text.size)
+    text += line_ends[rng.below(line_ends.size)]
+  }
+
+  (text, ends)
+}
+
+// A cut can fall inside a character or an escape of this one.
+fn accented() -> Graded { Graded { ..canceled(), top: "/caf\u{e9}\u{1b}" } }
+
+fn count_in(saved: [u8]) -> Int? { parse(saved)?.answers.size }
+
+// What a save keeps of a record, and what it adds.
+fn save_to(saved: [u8]) -> (List<u8>, Text) {
+  contents = parse(saved) else panic("it isn't a record")
+  (copy saved[..contents.end], addition(contents.end, accented()))
+}
+
+test "whatever its line ends, and wherever it's cut, a record has just its whole answers" (
+  seed: u8,
+) {
+  var rng = random.new(seed)
+  (text, ends) = edited_record(2, edit rng)
+  for size in 0..=text.size {
+    whole = ends.count(end => end <= size)
+    expect count_in(text.bytes[..size]) == whole
+
+    (kept, added) = save_to(text.bytes[..size])
+    expect count_in(concat([kept, added])) == whole + 1
+  }
+}
+
+test "a save that's torn anywhere loses no earlier answer" (seed: u8) {
+  var rng = random.new(seed)
+  (text, ends) = edited_record(2, edit rng)
+  (kept, added) = save_to(text.bytes[..ends[1] + rng.below(2)])
+  for size in 1..added.size - 1 {
+    (start, rest) = (added.bytes[..size], added.bytes[size..])
+    zeros = List.filled(size, u8(0))
+    for torn in [copy start, zeros, concat([zeros, rest]), concat([start, zeros])] {
+      expect count_in(concat([kept, torn])) == 2
+
+      (kept_again, added_again) = save_to(concat([kept, torn]))
+      expect count_in(concat([kept_again, added_again])) == 3
+    }
+  }
+}
+
+test "a last line that has more than half an answer is never cut off, with or without its newline" {
+  line = json.encode(canceled())
+  last: Text = each(
+    line + line,
+    line + line[..20],
+    line[..20] + line,
+    "{line} late",
+    "late {line}",
+    line.replace("cancels_parent", "a_newer_mistake"),
+  )
+  expect count_in("{heading}{line}\n{last}{each("", "\n")}") is none
+}
