@@ -27,6 +27,7 @@
 14. Nothing but the record is ever written, and never in the practice tree.
 15. `--short` changes only how places are written. The same seed and replies give me the same
     questions, grades, summary and record with it as without.
+16. No save loses a whole answer that my record held.
 
 ## Other rules
 - The common mistakes are the seven in README.md's table, and no others.
@@ -91,8 +92,11 @@
   verdict and doesn't count, and the drill prints its summary and exits with 2. It also fails if the
   record has been removed, moved, replaced, cut, added to or linked into the tree during the drill.
 - A drill that's killed between saving an answer and showing its verdict keeps that answer. Half an
-  answer at a record's end is ignored, and the next save cuts it off. A file with any other line
-  that can't be understood isn't a record.
+  answer at a record's end is ignored, and the next save cuts it off. So are the zeros that a power
+  cut can leave in the last line, and what follows them.
+- Half an answer is a JSON object that ends too soon, with no newline after it. Any other last line
+  that isn't an answer is a bad line, even with no newline, and so is a line of spaces. A save ends
+  its line with LF, whatever the other lines have.
 - A record is refused, before anything is printed, created or altered, if it is or would be in the
   tree, isn't a regular file, isn't a record, can't be read and written, or is in use by another
   drill. A missing one is created, even through a link or if no question follows, but not its

@@ -53,7 +53,9 @@ A record is one student's file, which is created if it's missing. Each answer is
 verdict appears, and the next drill goes on from those answers, in any tree. It asks a saved
 question again only to test a mistake that no new one can, or if no new one is left. One drill at a
 time can use a record, and it can't be in the practice tree by any name. It's text: a heading, and a
-line of JSON for each answer. Nothing stops a student from editing their own.
+line of JSON for each answer. Nothing stops a student from editing their own. CR LF line ends, empty
+lines after the heading and a missing last newline do no harm. Any other bad line gets the record
+refused, and the message has the number of the first, counting the heading as line 1.
 
 `report` needs no tree, and works while drills are running. It gives each student's findings, with a
 command for going over the latest answer behind a likely one, and then counts students by mistake:
@@ -149,7 +151,7 @@ No rule below rests on an assertion at run time.
 - Once the code that asks the questions has a record, each verdict comes after a write for that
   answer was synced to disk. Only confirmed answers are saved, once each. That it's handed the
   record, and that the line it writes holds the answer, are only tested.
-- A save never cuts the file below where its last whole line was found to end, and an answer's JSON
+- A save never cuts the file below where its whole answers were found to end, and an answer's JSON
   reads back as that answer. Finding that end, splitting a record into lines, and taking back a save
   that fails are only tested.
 - The program reaches files only by the calls that src/main.stet lists, and a plain open isn't one.
@@ -191,6 +193,7 @@ Also only tested:
 - That a record keeps every answer whose verdict was seen, and can still be used, after a simulated
   kill, power cut or disk error at each step of a drill, and that only one of several drills gets
   it.
+- That an edited record keeps its whole answers, wherever it's cut or a save is torn.
 - That extra slashes or a leading `./`, in a path or a target, change no reading's answer.
 - The survey and its report, and the quoting of odd names.
 

@@ -377,7 +377,7 @@ test "a drill ends if a link takes the place of the tree or of a folder above it
 
 // The questions that a record has answers to, in the form that `questions_in` gives.
 fn saved_in(name: Str) -> List<Text> {
-  contents = records.parse(read_file_bytes(name) else []) else panic("it isn't a record")
+  contents = records.parse(read_file_bytes(name) else []) catch _ { panic("it isn't a record") }
   contents.responses().map(past => {
     "{past.puzzle.start}\nWhat do you get if you open  {past.puzzle.path}"
   })
@@ -560,8 +560,8 @@ test "a record that's meddled with during a drill isn't written to" with scenari
 
 test "whatever fails, the record has each answer whose verdict was seen" with scenarios {
   with_tree(() => {
-    if each(true, false) {
-      _ = run_command("drill /t -n 1 --seed 1 --record ana", input: "a\n")
+    if each(some("\n"), some(""), none) is some(line_end) {
+      write_file("ana", "{records.heading}\n{answer_line("/notes")}{line_end}")
     }
 
     before = saved_in("ana")

@@ -14,10 +14,13 @@ pub table Problem | message: LogLine {
   in_use          | "another drill is using this record"
 }
 
-pub data Unusable { name: Text, problem: Problem }
+pub data Unusable { name: Text, problem: Problem, line: Int? = none }
 
 pub Unusable is Shown {
-  fn text(self) -> LogLine { "{@name}: {@problem.message}" }
+  fn text(self) -> LogLine {
+    line = @line else return "{@name}: {@problem.message}"
+    "{@name}: {@problem.message} at line {line}"
+  }
 }
 
 // A record that one drill holds. No other can have it until this is dropped, or the drill is
@@ -26,6 +29,7 @@ pub type Record {
   file: cli.File,
   log: io.Appender,
   end: Size,
+  lacks_newline: Bool,
   pub readonly earlier: List<Response>,  // the answers that it had when it was opened
 }
 
@@ -46,7 +50,13 @@ pub fn Record.open(tree: Tree, file: cli.File) -> Record {
   }
 
   contents = read(log.file, file.text())
-  Record { file, log, end: contents.end, earlier: contents.responses() }
+  Record {
+    file,
+    log,
+    end: contents.end,
+    lacks_newline: contents.lacks_newline,
+    earlier: contents.responses(),
+  }
 }
 
 // Once this returns, the answer survives a kill or a power cut. The Appender takes back a write
@@ -55,7 +65,7 @@ pub fn Record.save(edit self, tree: Tree, response: Response) {
   // A save that succeeds has added this answer's line, and then synced it.
   claim io.Appender.add.calls.size <= 1
   claim before io.Appender.add(_, line) {
-    line == records.addition(old @end, Graded { top: tree.top, response }).bytes
+    line == records.addition(old @end, old @lacks_newline, Graded { top: tree.top, response }).bytes
   }
 
   claim before io.Appender.sync(_) { io.Appender.add returned _ }
@@ -86,7 +96,7 @@ pub fn Record.save(edit self, tree: Tree, response: Response) {
   }
 
   @log.cut_to(@end)  // A crash may have left part of a line.
-  @log.add(records.addition(@end, Graded { top: tree.top, response }))
+  @log.add(records.addition(@end, @lacks_newline, Graded { top: tree.top, response }))
   @log.sync() catch e {
     // The line is whole, and would count next time if the Appender had failed to cut it off.
     if e.reason is not :changed { @log.cut_to(@end) }
@@ -94,6 +104,7 @@ pub fn Record.save(edit self, tree: Tree, response: Response) {
   }
 
   @end = @log.size
+  @lacks_newline = false
 }
 
 fn refuse_overlap(tree: Tree, file: cli.File) {
@@ -117,7 +128,12 @@ pub fn load(file: cli.File) -> (Identity, Contents) {
 fn read(opened: io.File, name: Str) -> Contents {
   // Some other file may be too large to read whole, and its start is enough to refuse it.
   start = opened.read_exact(0, records.heading.size)
-  is_foreign = start is some(bytes) and bytes != records.heading.bytes
-  contents = if is_foreign { none } else { records.parse(opened.read_all()) }
-  contents else fail Unusable { name, problem: :not_record }
+  if start is some(bytes) and bytes != records.heading.bytes {
+    fail Unusable { name, problem: :not_record }
+  }
+
+  saved = opened.read_all()
+  records.parse(saved) catch e {
+    fail Unusable { name, problem: :not_record, line: e.bad_line }
+  }
 }

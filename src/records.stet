@@ -4,7 +4,7 @@ import ./diagnosis { Response }
 import ./places { Place }
 
 // A crash can leave just the start of this, so it begins as nobody's own notes would.
-pub const heading = "%pathdrill record 1\n"
+pub const heading = "%pathdrill record 1"
 
 // The response has every reading's answer, so it means the same whatever becomes of its tree.
 pub data Graded { top: Place, response: Response }
@@ -13,27 +13,54 @@ pub Graded is Json { is_saved = true }
 
 claim every graded: Graded { json.try_decode<Graded>(json.encode(graded)) == graded }
 
-// `end` is where the last whole line ends.
-pub data Contents { answers: List<Graded> = [], end: Size = 0 }
+// `end` is where the last whole answer or line ends. An editor may have left that with no newline.
+pub data Contents { answers: List<Graded> = [], end: Size = 0, lacks_newline: Bool = false }
 
 pub fn Contents.responses(self) -> List<Response> { @answers.map(graded => graded.response) }
 
-// Returns what to add for one more answer, to a record whose whole lines end at `end`.
-pub fn addition(end: Size, graded: Graded) -> Text {
-  "{if end == 0 { heading } else { "" }}{json.encode(graded)}\n"
+// Returns what to add for one more answer, to a record whose whole contents end at `end`.
+pub fn addition(end: Size, lacks_newline: Bool, graded: Graded) -> Text {
+  start = if end == 0 { "{heading}\n" } else if lacks_newline { "\n" } else { "" }
+  "{start}{json.encode(graded)}\n"
 }
 
-// Returns none if it isn't a record. A last line that was only partly written is left out.
-pub fn parse(saved: [u8]) -> Contents? {
-  if heading.bytes.starts_with(saved) and saved.size < heading.size { return Contents {} }
+// `bad_line` counts from 1, and is none if the file doesn't even have the heading.
+pub data NotRecord { bad_line: Int? = none }
 
-  var rest = try saved.strip_prefix(heading), answers = List<Graded>()
+// An answer at the end that was only partly written is left out.
+pub fn parse(saved: [u8]) -> Contents {
+  (first, after_heading) = saved.cut('\n')
+  if after_heading is none and "{heading}\r".bytes.starts_with(first) { return Contents {} }
+  if without_cr(first) != heading.bytes { fail NotRecord {} }
+
+  var rest = after_heading else fail NotRecord {}
+  var answers = List<Graded>(), number = 2
   while rest.cut('\n') is (line, some(after)) {
     // A power cut can keep a line's end and leave zeros before it. JSON never has those.
     if after.is_empty() and line.has(0) { break }
-    answers.push(json.decode_saved<Graded>(line) catch _ { return none })
+    if not without_cr(line).is_empty() { answers.push(answer_on(line, number)) }
     rest = after
+    number += 1
   }
 
-  Contents { answers, end: saved.size - rest.size }
+  // The zeros may begin where a save was putting a newline after a whole answer.
+  (last, _) = rest.cut(0)
+  end = saved.size - rest.size
+  if is_unfinished(without_cr(last)) { return Contents { answers, end } }
+  answers.push(answer_on(last, number))
+  Contents { answers, end: end + last.size, lacks_newline: true }
 }
+
+fn answer_on(line: [u8], number: Int) -> Graded {
+  json.decode_saved<Graded>(line) catch _ { fail NotRecord { bad_line: number } }
+}
+
+// Whether a line has nothing wrong with it but that it ends too soon. Any other may hold an answer.
+fn is_unfinished(line: [u8]) -> Bool {
+  if not line.starts_with("\{") { return line.is_empty() }
+  text = line.trim_partial_char()
+  _ = json.decode_saved<Graded>(text) catch e { return e.offset == text.size }
+  false
+}
+
+fn without_cr(line: [u8]) -> [u8] { line.strip_suffix("\r") else line }

@@ -6,7 +6,7 @@ import ./samples
 
 fn record_of(answers: [Graded]) -> Text {
   var saved = ""
-  for graded in answers { saved += addition(saved.size, graded) }
+  for graded in answers { saved += addition(saved.size, false, graded) }
   saved
 }
 
@@ -36,14 +36,14 @@ test "answers read back as they were saved, whatever the names" (seed: u16, name
   expect parse(saved) == Contents { answers, end: saved.size }
 }
 
-test "a record that's cut anywhere keeps its whole lines, and can be added to" {
+test "a record that's cut anywhere keeps its whole answers, and can be added to" {
   graded = canceled()
   saved = record_of([graded, graded])
   for size in 0..=saved.size {
-    contents = parse(saved.bytes[..size]) else panic("refused at {size}")
-    whole = max(saved[..size].count("\n") - 1, 0)
+    contents = parse(saved.bytes[..size])
+    whole = saved[..size].count(json.encode(graded))
     expect contents.answers == List.filled(whole, graded)
-    expect saved[..contents.end] + addition(contents.end, graded)
+    expect saved[..contents.end] + addition(contents.end, contents.lacks_newline, graded)
       == record_of(List.filled(whole + 1, graded))
   }
 }
@@ -52,7 +52,7 @@ test "zeros in the last line are a power cut's, and anywhere else they're damage
   one = record_of([canceled()])
   torn = "{one}\u{0}\u{0}\}\n"
   expect parse(torn) == parse(one)
-  expect parse(torn + addition(torn.size, canceled())) is none
+  expect parse(torn + addition(torn.size, false, canceled())) fails NotRecord { bad_line: some(3) }
 }
 
 test "other files aren't records" {
@@ -63,18 +63,21 @@ test "other files aren't records" {
     "Bring the projector on Monday.",
     "\u{0}\u{0}",
     "%pathdrill record 2\n",
+    "%pathdrill record 10\n",
+    "{one} \n",
+    "{one}a note",
     "{one}a note\n",
-    one.trim_prefix(heading),
+    one.trim_prefix("{heading}\n"),
     one.replace("cancels_parent", "a_newer_mistake"),
     one.replace("/t/srv/notes", "/t/home/notes"),  // A mistake can't lead to the right answer.
   )
-  expect parse(other) is none
+  expect parse(other) fails NotRecord { .. }
 }
 
 // A record of `count` answers as an editor might leave it, and where each answer ends.
 fn edited_record(count: Int, edit rng: random.Rng) -> (Text, List<Int>) {
   line_ends = ["\n", "\r\n", "\n\n", "\r\n\r\n", "\n\r\n\n"]
-  var text = heading.trim_end() + line_ends[rng.below(line_ends.size)], ends = List<Int>()
+  var text = "{heading}{line_ends[rng.below(line_ends.size)]}", ends = List<Int>()
   for _ in 0..count {
     text += json.encode(accented())
     ends.push(text.size)
@@ -87,12 +90,12 @@ fn edited_record(count: Int, edit rng: random.Rng) -> (Text, List<Int>) {
 // A cut can fall inside a character or an escape of this one.
 fn accented() -> Graded { Graded { ..canceled(), top: "/caf\u{e9}\u{1b}" } }
 
-fn count_in(saved: [u8]) -> Int? { parse(saved)?.answers.size }
+fn count_in(saved: [u8]) -> Int { parse(saved).answers.size }
 
 // What a save keeps of a record, and what it adds.
 fn save_to(saved: [u8]) -> (List<u8>, Text) {
-  contents = parse(saved) else panic("it isn't a record")
-  (copy saved[..contents.end], addition(contents.end, accented()))
+  contents = parse(saved)
+  (copy saved[..contents.end], addition(contents.end, contents.lacks_newline, accented()))
 }
 
 test "whatever its line ends, and wherever it's cut, a record has just its whole answers" (
@@ -135,5 +138,5 @@ test "a last line that has more than half an answer is never cut off, with or wi
     "late {line}",
     line.replace("cancels_parent", "a_newer_mistake"),
   )
-  expect count_in("{heading}{line}\n{last}{each("", "\n")}") is none
+  expect parse("{heading}\n{line}\n{last}{each("", "\n")}") fails NotRecord { bad_line: some(3) }
 }
