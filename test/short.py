@@ -117,6 +117,38 @@ By stopping at a link that ends the path:
 """), shown
 
 
+def test_a_choice_that_would_fit_two_folders():
+    for folder in ["t/srv/app/logs", "t/home/app/logs"]:
+        os.makedirs(folder)
+    os.symlink("../../../srv/app/logs", "t/home/app/logs/live")
+    shown = output_of("drill", "t", "--short", "--seed", "1", "-n", "1", replies="b\n")
+    assert """
+  a) the folder …/t/home
+  b) the folder …/srv/app/logs
+  c) an error: No such file or directory
+  d) the link …/logs/live itself
+""" in shown, shown
+    assert "\nRight. Linux gives the folder …/srv/app/logs\n" in shown, shown
+    assert "  enters …/app/logs\n\nYou got" in shown, shown
+
+
+def test_a_mistake_that_would_have_the_true_answers_words():
+    for folder in ["u/live/site", "u/staging/site/v2"]:
+        os.makedirs(folder)
+    for file in ["u/live/site/notes", "u/staging/site/notes"]:
+        Path(file).touch()
+    os.symlink("../../staging/site/v2", "u/live/site/current")
+    shown = output_of("explain", "u", "current/../notes", "--from", "live/site", "--short")
+    assert shown.endswith("""
+  notes      is the file …/site/notes
+That leads to the file …/staging/site/notes
+By canceling .. against the name before it:
+  the file …/live/site/notes
+By counting the link itself as a folder to climb out of:
+  an error: No such file or directory
+"""), shown
+
+
 def test_random_trees():
     for seed in range(60):
         rng = random.Random(seed)
@@ -144,4 +176,6 @@ def test_random_trees():
 
 
 test_ana_in_the_demo_tree()
+test_a_choice_that_would_fit_two_folders()
+test_a_mistake_that_would_have_the_true_answers_words()
 test_random_trees()
