@@ -31,6 +31,9 @@ pub fn run(take tree: Tree, count: Int, take rng: Rng, take record: Record?, sty
       and shown.has_right_choice()
   }
 
+  // A short choice fits only one place in its question.
+  claim before screens.question(drawn, shown, _, _) { shown.has_clear_choices(drawn) }
+
   // The reply is taken for the question that's on the screen, and the survey that it was drawn
   // from.
   claim before take_answer(surveyed, question, _) {

@@ -82,6 +82,8 @@ pub fn last_names(place: Str, top: Str, count: Size) -> Text? {
   if left_out > 0 { whole[left_out..].join("/") } else { none }
 }
 
+pub fn ends_with_names(place: Str, last: Str) -> Bool { place.ends_with("/{last}") }
+
 // Returns the shortest relative path from a folder to a place, which passes through no link.
 pub fn path_between(folder: Str, place: Str) -> Text {
   (from, to) = (names(folder), names(place))

@@ -38,6 +38,13 @@ test last_names {
   "/", "/", 2             => none
 }
 
+test ends_with_names {
+  "/k/a/b", "a/b"  => true
+  "/a/b", "a/b"    => true
+  "/ka/b", "a/b"   => false
+  "/k/a/bc", "a/b" => false
+}
+
 test path_between {
   "/a", "/a/b/c"   => "b/c"
   "/a/b", "/a/c/d" => "../c/d"

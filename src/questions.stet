@@ -56,6 +56,22 @@ pub spec fn Question.has_right_choice(self) -> Bool {
   any choice in @choices { choice.answer == @puzzle.truth }
 }
 
+// No choice could be taken for another place in the listing, or for another choice's.
+pub spec fn Question.has_clear_choices(self, tree: Tree) -> Bool {
+  every choice in @choices {
+    (every listed in @watched {
+      if tree.holds(listed) {
+        not wording.could_mean(tree, choice.answer, choice.style, listed)
+      }
+    })
+      and every other in @choices {
+        if other.answer is :place(offered) {
+          not wording.could_mean(tree, choice.answer, choice.style, offered)
+        }
+      }
+  }
+}
+
 pub fn Question.right_choice(self) -> Choice {
   proved require @has_right_choice()
   claim @choices.has(result) and result.answer == @puzzle.truth

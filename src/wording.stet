@@ -41,6 +41,15 @@ pub fn answer(tree: Tree, given: Answer, style: Style) -> Text {
   }
 }
 
+// Whether an answer is written short, and some other place ends with all the names that it keeps.
+pub spec fn could_mean(tree: Tree, given: Answer, style: Style, other: Str) -> Bool {
+  given is :place(end)
+    and other != end
+    and style is :last_names(count)
+    and places.last_names(end, tree.top, count) is some(kept)
+    and places.ends_with_names(other, kept)
+}
+
 // Has a line for each step. The steps of a link's target are indented below the link.
 pub fn route(tree: Tree, steps: [Step], style: Style) -> Text {
   rows: List<List<Text>> = steps.map(step => {

@@ -35,29 +35,55 @@ def short_line(top, line):
     return re.sub(SPEAKS_OF_A_PLACE, lambda found: found[1] + shorten(top, found[2]), line)
 
 
-def short_choice(top, label, labels):
-    """A choice keeps two names, or else the fewest that tell it from all the others."""
+def places_of(answers):
+    found = [re.fullmatch(ANSWER, answer) for answer in answers]
+    return [Path(shlex.split(it[2])[0]) for it in found if it]
 
-    def words(label, count):
-        return re.sub(ANSWER, lambda it: it[1] + shorten(top, it[2], count) + it[3], label)
 
-    count = 2
-    while [words(other, count) for other in labels].count(words(label, count)) > 1:
-        count += 1
-    seen[f"{count} names"] += 1
-    return words(label, count)
+def short_answer(top, answer, rivals):
+    """It keeps the fewest names, from two, that no other place ends with, or else stays whole."""
+    found = re.fullmatch(ANSWER, answer)
+    if not found:
+        return answer
+    [place] = places_of([answer])
+    for count in range(2, len(place.parts) + 1):
+        kept = place.relative_to(Path(top).parent).parts[-count:]
+        if not any(other != place and other.parts[-len(kept) :] == kept for other in rivals):
+            seen[f"{count} names"] += 1
+            return found[1] + shorten(top, found[2], count) + found[3]
+    seen["whole"] += 1
+    return answer
+
+
+def listed_in(top, screen):
+    """Reads a question's listing. The names in these trees need no quotes."""
+    listed, way = [Path(top)], []
+    for indent, name in re.findall(r"(?m)^    ((?:  )*)([^ /\n]+)", screen.split("Your working")[0]):
+        way[len(indent) // 2 :] = [name]
+        listed.append(Path(top, *way))
+    return listed
 
 
 def short_transcript(top, transcript):
     expected = ""
     for screen in re.split(r"(?m)^(?=Question \d)", transcript):
-        labels = re.findall(r"(?m)^  [a-h]\) (.*)", screen)
+        rivals = listed_in(top, screen) + places_of(re.findall(r"(?m)^  [a-h]\) (.*)", screen))
         for line in screen.splitlines():
             if found := re.fullmatch(r"(  [a-h]\) |.* Linux gives )(.*)", line):
-                expected += f"{found[1]}{short_choice(top, found[2], labels)}\n"
+                expected += f"{found[1]}{short_answer(top, found[2], rivals)}\n"
             else:
                 expected += f"{short_line(top, line)}\n"
     return expected
+
+
+def short_explanation(top, explanation):
+    lines = explanation.splitlines()
+    answers = [re.fullmatch(r"(That leads to |  )(the (?:file|folder|link) .*)", it) for it in lines]
+    rivals = places_of(found[2] for found in answers if found)
+    return [
+        found[1] + short_answer(top, found[2], rivals) if found else short_line(top, line)
+        for line, found in zip(lines, answers)
+    ]
 
 
 def drill_both_ways(top, replies, *options):
@@ -167,11 +193,11 @@ def test_random_trees():
                 subprocess.run(command + options, capture_output=True, text=True, timeout=60)
                 for options in [[], ["--short"]]
             ]
-            expected = [short_line(top, line) for line in whole.stdout.splitlines()]
+            expected = short_explanation(top, whole.stdout)
             assert short.stdout.splitlines() == expected, (whole, short)
             assert (short.returncode, short.stderr) == (whole.returncode, whole.stderr), short
             seen["explained"] += short.returncode == 0
-    assert all(seen[kind] >= 5 for kind in ["3 names", "4 names", "above the tree"]), seen
+    assert all(seen[kind] >= 5 for kind in ["3 names", "4 names", "whole", "above the tree"]), seen
     assert seen["explained"] > 600, seen
 
 
