@@ -1,12 +1,7 @@
 # Notes
 
 ## Open questions about the spec
-- **How should `--short` write two choices that would read the same?** `srv/app/run` and
-  `home/app/run` are both `the file …/app/run`, against rule 4, and dropping one would break
-  rule 15. So just those choices keep more names, as few as tell them apart: `…/srv/app/run` and
-  `…/home/app/run`. The verdict's answer has its choice's words.
-- **Should `explain --short` tell such answers apart too?** They aren't choices, so it keeps to two
-  names, as a route's steps do. A mistake's answer can then read just like the true one.
+None.
 
 ## Rules that must always hold
 1. I'm graded only on an answer that the real file system confirmed after I replied.
@@ -28,6 +23,7 @@
 15. `--short` changes only how places are written. The same seed and replies give me the same
     questions, grades, summary and record with it as without.
 16. No save loses a whole answer that my record held.
+17. A short choice fits only one place in its question.
 
 ## Other rules
 - The common mistakes are the seven in README.md's table, and no others.
@@ -88,6 +84,9 @@
 - `--short` applies to the choices, a verdict's answer, the places that steps speak of, even missing
   ones, and `explain`'s "From" line and answers. It doesn't apply to a question's listing, working
   folder or path, links' targets, a route's left column, withdrawals or standard error.
+- A short choice keeps more names if another place in its listing or among its choices ends with
+  them. A name that isn't there is no such place, and nor is a folder above the tree. The other
+  place's whole path counts, and the top's one name has to fit it alone too.
 - With `--record`, each graded answer is saved before its verdict. If that fails, the answer gets no
   verdict and doesn't count, and the drill prints its summary and exits with 2. It also fails if the
   record has been removed, moved, replaced, cut, added to or linked into the tree during the drill.

@@ -26,9 +26,11 @@ to confirm the mistake, tell it from another, or look for a new one.
     By canceling .. against the name before it:
       the file …/srv/notes
 
-Two choices that would then read the same keep more names, and so does a verdict that gives one of
-them. Steps and `explain`'s answers don't, so two different places can read the same there. Below, T
-stands for the tree's whole path.
+A choice keeps as many more names as it needs so that no other place in its listing or among its
+choices ends with them, and is written whole if the names up to the tree's own aren't enough. The
+verdict's answer has its choice's words. Each of `explain`'s answers is told from the others in the
+same way. Steps and the "From" line keep to two names, so two different places can read the same
+there. Below, T stands for the tree's whole path.
 
 A question's right answer is an error, or a regular file or a folder that you may open for reading.
 So run `survey` as a student would. It names the files that no question can end at, and the links
@@ -98,9 +100,12 @@ No rule below rests on an assertion at run time.
   answer is among them. Both hold with `--short` too.
 - Some mistake gets each question wrong, and wherever a mistake leads, a choice has the words for
   that. That different answers never have the same words, when written whole, is only tested.
+- No other place in a question's listing or among its choices ends with the names that a short
+  choice keeps. Nor does another answer's place end with those of one of `explain`'s answers.
+  Finding a place's last names, and that the listing shows just those places, are only tested.
 - Shortening a question keeps its path, its files and its choices' answers, in their order. If no
-  two choices would read the same, none is lengthened. Which are lengthened otherwise, which names
-  are kept, and that the rest of a drill is the same either way, are only tested.
+  choice would fit two places or read like another, none is lengthened. That one which is keeps the
+  fewest names that will do, and that the rest of a drill is the same either way, are only tested.
 - No drill asks about the same path from the same working folder twice, even after a new survey.
 - A saved question is picked only if the drill's sample has no new one left, or no new one for one
   of the mistakes that it tests. For the latter, questions whose files keep changing don't count. A

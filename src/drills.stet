@@ -141,7 +141,9 @@ fn Drill.next_question(edit self) -> Question? {
   claim before planning.pick(_, saved, today, _) { saved == old @saved and today == old @today }
   claim if succeeds and result is some(question) { question.puzzle.is_about(@tree) }
   claim if succeeds and result is some(question) {
-    questions.are_distinct(@tree, question.choices) and question.has_right_choice()
+    questions.are_distinct(@tree, question.choices)
+      and questions.are_labeled(@tree, question.choices, :whole)
+      and question.has_right_choice()
   }
 
   claim if succeeds and result is some(question) and question.puzzle.truth is :place(place) {

@@ -79,36 +79,66 @@ pub fn Question.right_choice(self) -> Choice {
   @choices.first_where(choice => choice.answer == @puzzle.truth) else panic("one choice is right")
 }
 
-// Writes the same choices in a style. Any that would then read the same keep more names, as few as
-// tell them apart. That ends, since different places in a tree differ below its top.
+// Writes the same choices in a style, each with enough names to fit only its own place.
 pub fn Question.restyle(edit self, tree: Tree, style: Style) {
   claim @puzzle == old @puzzle and @watched == old @watched
   claim have_same_answers(@choices, old @choices)
-  claim are_labeled(tree, @choices, style)
   claim if are_distinct(tree, old @choices) { are_distinct(tree, @choices) }
+  claim if are_labeled(tree, old @choices, :whole) {
+    are_labeled(tree, @choices, style) and @has_clear_choices(tree)
+  }
 
-  // The style is followed exactly unless two choices would read the same.
-  claim if (old @choices).all_distinct(choice => wording.answer(tree, choice.answer, style)) {
+  // The style is followed exactly unless a choice would fit two places, or two would read the same.
+  spec is_enough = every choice in old @choices {
+    every other in (old self).places(tree) {
+      not wording.could_mean(tree, choice.answer, style, other)
+    }
+  }
+
+  claim if is_enough
+      and (old @choices).all_distinct(choice => wording.answer(tree, choice.answer, style)) {
     every choice in @choices { choice.style == style }
   }
 
-  var choices = @choices.map(choice => choice_of(tree, choice.answer, style))
-  while choices.any(choice => has_twin(choice, choices)) {
-    invariant have_same_answers(choices, @choices) and are_labeled(tree, choices, style)
-    invariant if @choices.all_distinct(choice => wording.answer(tree, choice.answer, style)) {
-      every choice in choices { choice.style == style }
-    }
+  others = @places(tree)
+  choices = @choices.map(choice => {
+    choice_of(tree, choice.answer, style.apart_from(others, tree, choice.answer))
+  })
 
-    choices = choices.map(choice => {
-      if has_twin(choice, choices) {
-        choice_of(tree, choice.answer, choice.style.longer())
-      } else {
-        choice
-      }
-    })
+  prove have_same_answers(choices, @choices)
+  prove if is_enough {
+    every choice in choices {
+      choice.style == style and choice.label == wording.answer(tree, choice.answer, style)
+    }
   }
 
-  @choices = choices
+  prove every choice in choices {
+    every other in others {
+      not wording.could_mean(tree, choice.answer, choice.style, other)
+    }
+  }
+
+  // Different names are only tested to get different words, and no two choices may ever read alike.
+  if not choices.any(choice => has_twin(choice, choices)) { @choices = choices }
+}
+
+// The places in a question's listing, and those among its choices.
+fn Question.places(self, tree: Tree) -> List<Place> {
+  claim every place in @watched {
+    if tree.holds(place) { result.has(place) }
+  }
+
+  claim every choice in @choices {
+    if choice.answer is :place(place) { result.has(place) }
+  }
+
+  claim every place in result {
+    (@watched.has(place) and tree.holds(place))
+      or any choice in @choices { choice.answer is :place(offered) and offered == place }
+  }
+
+  listed = @watched.filter(place => tree.holds(place))
+  listed + routes.places_of(@choices.map(choice => choice.answer))
 }
 
 fn has_twin(choice: Choice, choices: [Choice]) -> Bool {
@@ -143,7 +173,7 @@ spec fn differ(tree: Tree, one: Choice, other: Choice) -> Bool {
 pub spec fn are_labeled(tree: Tree, choices: [Choice], style: Style) -> Bool {
   every choice in choices {
     choice.label == wording.answer(tree, choice.answer, choice.style)
-      and (choice.style is :whole) == (style is :whole)
+      and (choice.style is :whole or style is not :whole)
   }
 }
 

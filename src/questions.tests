@@ -63,18 +63,18 @@ fn short_labels(names: [Str]) -> List<Text> {
   question.choices.map(choice => choice.label)
 }
 
-test "only choices that would read the same keep more names, and as few as tell them apart" {
+test "only choices that would fit another place keep more names, and as few as tell them apart" {
   expect short_labels(["x/a/b/f", "y/a/b/f", "y/c/b/f", "y/a/b/g"])
     == ["the file …/x/a/b/f", "the file …/y/a/b/f", "the file …/c/b/f", "the file …/b/g"]
 }
 
-test "a file and a folder with the same last names already read differently" {
-  expect short_labels(["x/a/b", "y/a/b/"]) == ["the file …/a/b", "the folder …/a/b"]
+test "a file and a folder with the same last names keep more of them too" {
+  expect short_labels(["x/a/b", "y/a/b/"]) == ["the file …/x/a/b", "the folder …/y/a/b"]
 }
 
-test "a folder that's named as the tree is can be told from it, with no name from above" {
+test "a folder that's named as the tree is can be told from it, by whole places if need be" {
   expect short_labels(["f", "k/f", "k/k/f"])
-    == ["the file …/k/f", "the file …/k/k/f", "the file …/k/k/k/f"]
+    == ["the file /t/k/f", "the file /t/k/k/f", "the file …/k/k/k/f"]
 }
 
 test "short choices are the same answers in the same order, and no two read alike" (seed: u16) {

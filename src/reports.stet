@@ -87,12 +87,29 @@ pub fn explanation(
   truth: Answer,
   style: Style,
 ) -> Text {
+  // No answer that's written here could be taken for a different one.
+  claim before wording.answer(_, given, written) {
+    (if truth is :place(end) { not wording.could_mean(tree, given, written, end) })
+      and every mistake in Mistake.all {
+        if routes.resolve(tree, start, path, mistake).answer is some(:place(end)) {
+          not wording.could_mean(tree, given, written, end)
+        }
+      }
+  }
+
+  readings = Mistake.all.filter_map(mistake => routes.resolve(tree, start, path, mistake).answer)
+  others = routes.places_of(readings + [truth])
+  prove every mistake in Mistake.all {
+    if routes.resolve(tree, start, path, mistake).answer is some(:place(end)) { others.has(end) }
+  }
+
   var text = "From {wording.place(tree, start, style)}:\n{wording.route(tree, steps, style)}"
-  text += "That leads to {wording.answer(tree, truth, style)}\n"
+  text += "That leads to {wording.answer(tree, truth, style.apart_from(others, tree, truth))}\n"
   for mistake in Mistake.all {
     misread = routes.resolve(tree, start, path, mistake).answer else continue
     if misread != truth {
-      text += "By {mistake.title}:\n  {wording.answer(tree, misread, style)}\n"
+      words = wording.answer(tree, misread, style.apart_from(others, tree, misread))
+      text += "By {mistake.title}:\n  {words}\n"
     }
   }
 

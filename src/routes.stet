@@ -8,6 +8,19 @@ pub const max_links = 40  // Linux follows no more than this many links for one 
 
 pub type Answer = place(Place) | missing | not_folder | too_many_links
 
+// The places that some answers name. An error names none.
+pub fn places_of(answers: [Answer]) -> List<Place> {
+  claim every answer in answers {
+    if answer is :place(place) { result.has(place) }
+  }
+
+  claim every place in result {
+    any answer in answers { answer is :place(named) and named == place }
+  }
+
+  answers.filter_map(answer => if answer is :place(place) { some(place) } else { none })
+}
+
 // Whether two answers mean the same, as the names of two hard links to one file do.
 pub fn Answer.is_same(self, other: Answer, tree: Tree) -> Bool {
   self == other or (self is :place(one) and other is :place(two) and tree.is_one_file(one, two))

@@ -2,7 +2,7 @@
 import unicode
 import ./diagnosis { Response }
 import ./disk { Doubt }
-import ./places
+import ./places { Place }
 import ./quoting { quoted }
 import ./routes { Answer, Step }
 import ./trees { Tree }
@@ -12,11 +12,32 @@ pub type Style = whole | last_names(count: Size)
 
 pub const short: Style = :last_names(2)
 
-pub fn Style.longer(self) -> Style {
-  match self {
-    :whole => :whole
-    :last_names(count) => :last_names(count + 1)
+// Returns the style for an answer that mustn't be taken for any of some other places. It keeps the
+// fewest names that none of them ends with, and is whole if the names in the tree aren't enough.
+pub fn Style.apart_from(self, others: [Place], tree: Tree, given: Answer) -> Style {
+  claim every other in others { not could_mean(tree, given, result, other) }
+  claim if self is :whole { result is :whole }
+
+  // No name is added without need.
+  claim if every other in others { not could_mean(tree, given, self, other) } { result == self }
+  claim if self is :last_names(fewest) and result is :last_names(kept) {
+    fewest <= kept and every count: Size {
+      if fewest <= count < kept {
+        any other in others { could_mean(tree, given, :last_names(count), other) }
+      }
+    }
   }
+
+  :last_names(fewest) = self else return self
+  :place(end) = given else return self
+  for count in fewest..=max(fewest, places.names(end).size) {
+    kept = places.last_names(end, tree.top, count) else return :last_names(count)
+    if not others.any(other => other != end and places.ends_with_names(other, kept)) {
+      return :last_names(count)
+    }
+  }
+
+  :whole
 }
 
 pub fn place(tree: Tree, given: Str, style: Style) -> Text {
