@@ -1,0 +1,102 @@
+#!/usr/bin/env python3
+"""Changes a whole tree over and over while $PROGRAM is searching it for a question."""
+import os
+import subprocess
+import threading
+import time
+from concurrent.futures import ThreadPoolExecutor
+
+from sessions import PROMPT
+
+MAKE_TREE = os.path.join(os.path.dirname(__file__), "../demo/make-tree.sh")
+TOUCH = 'find "$1" -exec touch -h {} +'
+
+
+class Storm(threading.Thread):
+    """Runs a command on a tree again and again. It has run once when this returns."""
+
+    def __init__(self, command, top, seconds):
+        super().__init__(daemon=True)
+        self.command, self.ends = ["sh", "-ec", command, "sh", top], time.monotonic() + seconds
+        time.sleep(0.02)  # File times are coarse.
+        subprocess.run(self.command, check=True)
+        self.start()
+
+    def run(self):
+        while time.monotonic() < self.ends:
+            subprocess.run(self.command, check=True)
+        self.last_change = time.monotonic()
+
+    def stop(self):
+        self.ends = 0
+        self.join()
+
+
+class Drill:
+    def __init__(self, top, count):
+        command = [os.environ["PROGRAM"], "drill", top, "--seed", "1", "-n", str(count)]
+        pipes = dict.fromkeys(["stdin", "stdout", "stderr"], subprocess.PIPE)
+        self.run, self.transcript = subprocess.Popen(command, bufsize=0, **pipes), b""
+
+    def has_question(self):
+        """Waits for the next question, or else for the end."""
+        while piece := self.run.stdout.read(65536):
+            self.transcript += piece
+            if self.transcript.endswith(PROMPT):
+                return True
+        return False
+
+    def reply(self):
+        self.replied = time.monotonic()
+        self.run.stdin.write(b"a\n")
+
+    def finish(self):
+        """Answers the open question and all the rest. Returns the exit code and what was printed."""
+        self.reply()
+        while self.has_question():
+            self.reply()
+        return self.run.wait(60), self.transcript.decode(), self.run.stderr.read().decode()
+
+
+def sit_out(command, top, count):
+    """Replies to the first question early in two seconds of changes, and to the rest after them."""
+    drill = Drill(top, count)
+    assert drill.has_question()
+    storm = Storm(command, top, 2)
+    drill.reply()
+    assert drill.has_question(), (command, drill.transcript[-500:])
+    shown = time.monotonic()
+    storm.join()
+    assert shown - storm.last_change < 5, (command, shown - storm.last_change)
+    return drill.finish()
+
+
+def test_two_seconds_of_changes(top):
+    code, transcript, _ = sit_out(TOUCH, top, 10)
+    assert transcript.split(PROMPT.decode())[1].startswith("\nThis question is withdrawn")
+    assert code == 0 and " of 10 right." in transcript, transcript[-500:]
+
+
+def test_changes_that_go_on(top):
+    drill = Drill(top, 10)
+    assert drill.has_question()
+    storm = Storm(TOUCH, top, 120)
+    code, transcript, errors = drill.finish()
+    waited = time.monotonic() - drill.replied
+    storm.stop()
+    assert (code, errors) == (2, "pathdrill: the tree keeps changing\n"), transcript[-500:]
+    assert "You got " in transcript and "no more questions" not in transcript, transcript[-500:]
+    assert 10 <= waited <= 15, waited
+
+
+def demo_tree(name):
+    subprocess.run(["sh", MAKE_TREE, name], check=True)
+    return os.path.realpath(name)
+
+
+test_two_seconds_of_changes(demo_tree("demo"))
+os.mkdir("large")
+with ThreadPoolExecutor(4) as threads:
+    list(threads.map(demo_tree, [f"large/{number}" for number in range(300)]))
+test_two_seconds_of_changes("large")
+test_changes_that_go_on("large")
