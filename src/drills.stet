@@ -156,6 +156,12 @@ fn Drill.next_question(edit self) -> Question? {
       and @used.has((question.puzzle.start, question.puzzle.path))
   }
 
+  // A question is used up only by being shown.
+  claim every asked in @used {
+    (old @used).has(asked)
+      or (succeeds and result is some(question) and asked == (question.puzzle.start, question.puzzle.path))
+  }
+
   var has_surveyed = false
   loop {
     invariant disk.survey.calls.size == if has_surveyed { 1 } else { 0 }

@@ -348,6 +348,94 @@ test "a question whose files have already changed is passed over silently" with 
   })
 }
 
+type Outage = removed | shut | moved_out
+
+test "however a tree is out of use for two seconds, all its questions are still asked"
+    with scenarios {
+  with_tree(() => {
+    (outage, length) = (each(Outage.all), each(100ms, 1s, 2s))
+    student = start_command("drill /t/srv/app -n 100")
+    wait_for_prompt(student, 1)
+    match outage {
+      :removed => io.remove("/t/srv/app/run")
+      :shut => main_host().edit_disk(disk => disk.denied = ["/t/srv/app/run"])
+      :moved_out => io.rename("/t/srv/app/run", "/t/run")
+    }
+
+    student.type_text("a\n")
+    scenarios.wait(length)
+    match outage {
+      :removed => io.save("/t/srv/app/run", "")
+      :shut => main_host().edit_disk(disk => disk.denied = [])
+      :moved_out => io.rename("/t/run", "/t/srv/app/run")
+    }
+
+    expect becomes_true(1s, () => student.stdout().count("Your answer (") == 2)
+    student.type_text("a\n".repeat(100))
+    expect student.wait_for_exit(1m) == 0
+    expect student.stdout().contains(" of 2 right. 1 question was withdrawn.\n")
+  })
+}
+
+// Adds an empty folder, which brings no question, and at once takes it away again.
+fn stir(times: Int) {
+  for _ in 0..times {
+    io.make_folders("/t/srv/app/brief")
+    io.remove("/t/srv/app/brief")
+    scenarios.wait(100ms)
+  }
+}
+
+test "the first question waits for a tree that's being filled" with scenarios {
+  with_tree(() => {
+    io.remove("/t/srv/app/run")
+    student = start_command("drill /t/srv/app")
+    stir(each(1, 20, 95))
+    io.save("/t/srv/app/run", "")
+    expect becomes_true(1s, () => student.stdout().contains("Question 1 of 10\n"))
+  })
+}
+
+test "a search gives up after ten seconds of changes, with a summary if a question was shown"
+    with scenarios {
+  with_tree(() => {
+    was_shown = each(true, false)
+    if not was_shown { io.remove("/t/srv/app/run") }
+    student = start_command("drill /t/srv/app")
+    if was_shown {
+      wait_for_prompt(student, 1)
+      io.remove("/t/srv/app/run")
+      student.type_text("a\n")
+    }
+
+    stir(97)
+    expect student.exit_code() is none
+    stir(8)
+    expect student.exit_code() == 2 and student.stderr() == "pathdrill: the tree keeps changing\n"
+    if was_shown {
+      expect student.stdout()
+        .ends_with("has changed.\n\nYou got 0 of 0 right. 1 question was withdrawn.\n")
+    } else {
+      expect student.stdout() == ""
+    }
+  })
+}
+
+test "a log that keeps changing doesn't hide that the questions have run out" with scenarios {
+  with_tree(() => {
+    student = start_command("drill /t/srv/app")
+    wait_for_prompt(student, 1)
+    log = io.open_to_write("/t/srv/app/run")
+    for _ in 0..50 {
+      log.add(".")
+      if student.exit_code() is none { student.type_text("a\n") }
+      scenarios.wait(100ms)
+    }
+
+    expect student.exit_code() == 0 and student.stdout().contains("There are no more questions")
+  })
+}
+
 test "a student still gets their results if the tree is removed" with scenarios {
   with_tree(() => {
     student = start_command("drill /t")

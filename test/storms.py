@@ -1,6 +1,7 @@
 #!/usr/bin/env python3
 """Changes a whole tree over and over while $PROGRAM is searching it for a question."""
 import os
+import re
 import subprocess
 import threading
 import time
@@ -10,6 +11,17 @@ from sessions import PROMPT
 
 MAKE_TREE = os.path.join(os.path.dirname(__file__), "../demo/make-tree.sh")
 TOUCH = 'find "$1" -exec touch -h {} +'
+STORMS = [
+    TOUCH,
+    'touch "$1"/d/g',
+    'chmod 0 "$1"/f "$1"/d/g; chmod 644 "$1"/f "$1"/d/g',
+    'chmod 0 "$1"/d; chmod 755 "$1"/d',
+    'mv "$1"/d "$1".away; mv "$1".away "$1"/d',
+    'ln -sfn f "$1"/l; ln -sfn d/g "$1"/l',
+    'rm -r "$1"/*; cp -a "$1".kept/. "$1"',
+    'rm -r "$1"/*; sleep 0.4; cp -a "$1".kept/. "$1"',
+]
+QUESTION = r"Your working folder is .*\n.*"
 
 
 class Storm(threading.Thread):
@@ -89,11 +101,29 @@ def test_changes_that_go_on(top):
     assert 10 <= waited <= 15, waited
 
 
+def test_no_question_is_lost(number, command):
+    """This tree is so small that every survey of it finds the same questions."""
+    top = f"small{number}"
+    os.makedirs(f"{top}/d")
+    subprocess.run(f"cd {top}; touch f d/g; ln -s d/g l; cp -a . ../{top}.kept", shell=True, check=True)
+
+    calm = Drill(top, 1000)
+    assert calm.has_question()
+    expected = set(re.findall(QUESTION, calm.finish()[1]))
+    code, transcript, _ = sit_out(command, top, 1000)
+    asked = re.findall(QUESTION, transcript)
+    assert code == 0 and "no more questions" in transcript, (command, transcript[-500:])
+    assert len(expected) > 20 and expected <= set(asked), (command, expected - set(asked))
+    assert len(asked) == len(set(asked)), (command, asked)
+
+
 def demo_tree(name):
     subprocess.run(["sh", MAKE_TREE, name], check=True)
     return os.path.realpath(name)
 
 
+with ThreadPoolExecutor(4) as threads:
+    list(threads.map(test_no_question_is_lost, range(len(STORMS)), STORMS))
 test_two_seconds_of_changes(demo_tree("demo"))
 os.mkdir("large")
 with ThreadPoolExecutor(4) as threads:
