@@ -24,6 +24,7 @@ None.
     questions, grades, summary and record with it as without.
 16. No save loses a whole answer that my record held.
 17. A short choice fits only one place in its question.
+18. I'm never told that the questions have run out just because the tree was changing.
 
 ## Other rules
 - The common mistakes are the seven in README.md's table, and no others.
@@ -56,9 +57,14 @@ None.
 - In `survey`, the "Couldn't read" lines come first, then those for files, and then those for links.
   Each of the last two groups is in byte order of its lines' first paths, before they're quoted.
 - A question has four choices, or more if its readings give more answers.
-- A question that can't be confirmed before it's shown is passed over silently. One that can't be
-  confirmed after the reply is withdrawn and replaced. After a change, the tree is surveyed again,
-  but only once in the search for one question.
+- A question that can't be confirmed before it's shown is passed over silently, until the next
+  survey. One that can't be confirmed after the reply is withdrawn and replaced.
+- A search for a question surveys the tree again after a withdrawal or its first sign of a change,
+  and then whenever it has no question left to try. Its ten seconds count from the reply, or from
+  the end of the drill's first survey. It may always start one survey, however late, for rule 18.
+- The questions have run out only if a new survey finds that no name has come or gone, and that no
+  file of a remaining question has changed. If the search has seen a change, that has to hold for
+  three seconds. A tree that lies empty for longer is taken to have no questions.
 - If two surveys running find that a name has changed, as a log's would, its questions come after
   all the others until the next survey, apart from saved ones that there's no reason to repeat.
 - If the tree is removed during a drill, or a link takes the place of its top or of a folder above

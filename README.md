@@ -46,9 +46,13 @@ already there.
 Absurdly deep trees are slow. A survey takes about 4 seconds at 300 nested folders, and thousands of
 them, or dozens of chained links with very long targets, can take minutes.
 
+If changes spoil the search for a question, the drill surveys the tree again and keeps trying. After
+ten seconds of one search it starts no further survey. If it still has no question, it prints its
+summary, if any question was shown, says that the tree keeps changing, and exits with 2.
+
 The exit code is 0 whatever the score, 1 if no question could be set or the path can't be explained,
-and 2 for a wrong command line, a tree that can't be read, a record that's refused, skipped or can't
-be saved, or input or output that fails.
+and 2 for a wrong command line, a tree that can't be read or keeps changing, a record that's
+refused, skipped or can't be saved, or input or output that fails.
 
 ## Records and reports
 A record is one student's file, which is created if it's missing. Each answer is saved before its
@@ -108,14 +112,18 @@ No rule below rests on an assertion at run time.
   fewest names that will do, and that the rest of a drill is the same either way, are only tested.
 - No drill asks about the same path from the same working folder twice, even after a new survey.
 - A saved question is picked only if the drill's sample has no new one left, or no new one for one
-  of the mistakes that it tests. For the latter, questions whose files keep changing don't count. A
-  saved question is picked rather than none. That it's picked when a mistake needs it, and no more
-  often, is only tested.
+  of the mistakes that it tests. Those that were passed over since the last survey don't count, and
+  for the latter, nor do questions whose files keep changing. A saved question is picked rather
+  than none. That it's picked when a mistake needs it, and no more often, is only tested.
 - If no mistake is "possible", and the last two questions could each show a likely one, the next
   shows none of the likely ones, so long as the sample has such a new question whose files don't
   keep changing.
-- The search for a question takes at most one new survey, however busy the tree is. A withdrawal
-  may bring one more before it. That the drill then uses the new survey is only tested.
+- A question is used up only by being shown. After a new survey, every other one in the sample can
+  be asked.
+- Apart from its first, a search starts no survey once it has taken ten seconds.
+- A search finds that the questions have run out only after a new survey in which no folder's names
+  or time had changed, and with none of that sample left to try. Waiting for a tree to settle, that
+  the drill uses a survey which did find changes, and the messages, are only tested.
 
 ### Proved of the check on disk
 - A verdict is given only after a check that began after the student's reply. In it, Linux gave the
@@ -167,7 +175,7 @@ No rule below rests on an assertion at run time.
   searches on the whole tree and prints what they find, are only tested.
 
 ### Only tested
-The scripts in test/ use random trees on the real disk:
+The scripts in test/ use the real disk, and mostly random trees:
 - routes.py compares all that `explain` prints with the kernel's own steps, and with a separate
   model of the mistakes.
 - verdicts.py does the same for the listings, choices, verdicts and summaries of whole drills.
@@ -183,6 +191,8 @@ The scripts in test/ use random trees on the real disk:
 - detours.py compares the links that `survey` names with the kernel's own steps.
 - classes.py drills classes across trees, and compares whole reports with the students' summaries
   and the model of the mistakes.
+- storms.py touches, shuts, moves and restores fixed trees for two seconds. A small one then has to
+  give all its usual questions. In a large one it also times the next question, and giving up.
 - short.py compares whole drills and explanations, with `--short` and without, by a model of the
   short names. The two records have to be the same, byte for byte.
 

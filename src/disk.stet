@@ -34,6 +34,7 @@ pub fn survey(top: Place) -> Tree {
 
 // Records what's directly in a folder, and returns the folders among that.
 fn survey_folder(edit tree: Tree, folder: Str) -> List<Place> {
+  tree.folder_times[folder] = file_details.metadata(path_of(folder), follow: false)?.changed
   var names = List<Text>(), subfolders = List<Place>()
   for name in io.list_names(path_of(folder)) {
     place = places.child(folder, name)

@@ -196,6 +196,7 @@ fn main() -> u8 {
     match e {
       Refusal(refusal) => io.report(1, "pathdrill: {system.unquoted_line(refusal.message)}")
       Unusable(failure) => io.report(2, "pathdrill: {failure}")
+      drills.KeepsChanging(_) => io.report(2, "pathdrill: the tree keeps changing")
       io.Error(failure) => io.report(2, "pathdrill: {failure}")
     }
   }

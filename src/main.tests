@@ -378,8 +378,9 @@ test "however a tree is out of use for two seconds, all its questions are still 
 }
 
 // Adds an empty folder, which brings no question, and at once takes it away again.
-fn stir(times: Int) {
-  for _ in 0..times {
+fn stir(time: Duration) {
+  ends = Clock.monotonic() + time
+  while Clock.monotonic() < ends {
     io.make_folders("/t/srv/app/brief")
     io.remove("/t/srv/app/brief")
     scenarios.wait(100ms)
@@ -390,7 +391,7 @@ test "the first question waits for a tree that's being filled" with scenarios {
   with_tree(() => {
     io.remove("/t/srv/app/run")
     student = start_command("drill /t/srv/app")
-    stir(each(1, 20, 95))
+    stir(each(100ms, 2s, 9.5s))
     io.save("/t/srv/app/run", "")
     expect becomes_true(1s, () => student.stdout().contains("Question 1 of 10\n"))
   })
@@ -408,9 +409,9 @@ test "a search gives up after ten seconds of changes, with a summary if a questi
       student.type_text("a\n")
     }
 
-    stir(97)
+    stir(9.7s)
     expect student.exit_code() is none
-    stir(8)
+    stir(800ms)
     expect student.exit_code() == 2 and student.stderr() == "pathdrill: the tree keeps changing\n"
     if was_shown {
       expect student.stdout()

@@ -28,6 +28,8 @@ pub data Tree {
   listings: Map<Place, List<Text>> = Map(),
   // The places that couldn't be examined or listed, each with the reason.
   unread: Map<Place, Text> = Map(),
+  // When each folder last changed, as it does whenever a name in it comes or goes.
+  folder_times: Map<Place, FileTime?> = Map(),
 }
 
 // A place with no entry may still exist, outside the tree or in a part that couldn't be read.
@@ -54,6 +56,11 @@ pub fn Tree.is_one_file(self, place: Str, other: Str) -> Bool {
 pub fn Tree.changes_since(self, earlier: Tree) -> Set<Place> {
   either = @entries.keys() + earlier.entries.keys()
   Set.of(either.filter(place => @entries.get(place) != earlier.entries.get(place)))
+}
+
+// Whether no name has come or gone since an earlier survey, even for a moment.
+pub fn Tree.has_kept_its_names(self, earlier: Tree) -> Bool {
+  @listings == earlier.listings and @folder_times == earlier.folder_times
 }
 
 // Returns the names that are known to be in a folder. Anything else has none.

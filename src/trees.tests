@@ -25,6 +25,15 @@ test "two names are one file only if they have the same inode on the same device
   expect not tree.is_one_file("/t/file", each("/t/other", "/t/mounted", "/t/absent"))
 }
 
+test "a name that came and went shows in its folder's time" {
+  earlier = samples.tree_of(["a"])
+  var later = copy earlier
+  expect later.has_kept_its_names(earlier)
+  later.folder_times["/t"] = FileTime.from_seconds(1)
+  expect not later.has_kept_its_names(earlier)
+  expect not samples.tree_of(["b"]).has_kept_its_names(earlier)
+}
+
 test "a place has changed if it's new, gone or different" {
   earlier = samples.tree_of(["same", "link -> one", "gone"])
   later = samples.tree_of(["same", "link -> two", "new"])
