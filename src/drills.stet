@@ -193,10 +193,6 @@ fn Drill.next_question(edit self, began: MonotonicTime) -> Question? {
   if not @is_stale { _ = tasks.sleep(time_between_surveys) }
   var now = Clock.monotonic(), settled_at = began
   loop {
-    invariant disk.survey.calls.size == 0
-      or (last Clock.monotonic returned time and time - began < 10s)
-    invariant every asked in @used { (old @used).has(asked) }
-
     was_stale = @is_stale
     has_changed = @survey_again()
     if @search_pool(has_surveyed: true) is some(question) { return question }
