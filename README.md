@@ -116,14 +116,14 @@ No rule below rests on an assertion at run time.
   for the latter, nor do questions whose files keep changing. A saved question is picked rather
   than none. That it's picked when a mistake needs it, and no more often, is only tested.
 - If no mistake is "possible", and the last two questions could each show a likely one, the next
-  shows none of the likely ones, so long as the sample has such a new question whose files don't
-  keep changing.
+  shows none of the likely ones, so long as the sample has such a new question left, whose files
+  don't keep changing.
 - A question is used up only by being shown. After a new survey, every other one in the sample can
   be asked.
 - Apart from its first, a search starts no survey once it has taken ten seconds.
 - A search finds that the questions have run out only after a new survey in which no folder's names
-  or time had changed, and with none of that sample left to try. Waiting for a tree to settle, that
-  the drill uses a survey which did find changes, and the messages, are only tested.
+  or time had changed, and with none of that sample left to try. Reading and comparing those, waiting
+  for a tree to settle, using a survey that did find changes, and the messages, are only tested.
 
 ### Proved of the check on disk
 - A verdict is given only after a check that began after the student's reply. In it, Linux gave the

@@ -253,7 +253,9 @@ fn Drill.pass_over_the_doubtful(edit self) {
 fn Drill.survey_again(edit self) -> Bool {
   claim @used == old @used and @saved == old @saved and @today == old @today
   claim disk.survey.calls.size == 1
-  claim if succeeds and not result { @tree.has_kept_its_names(old @tree) }
+  claim if succeeds and not result {
+    last disk.survey returned tree and tree.has_kept_its_names(old @tree)
+  }
 
   // Whatever was passed over gets another try.
   claim if succeeds {
