@@ -122,8 +122,8 @@ No rule below rests on an assertion at run time.
   be asked.
 - Apart from its first, a search starts no survey once it has taken ten seconds.
 - A search finds that the questions have run out only after a new survey in which no folder's names
-  or time had changed, and with none of that sample left to try. Reading and comparing those, waiting
-  for a tree to settle, using a survey that did find changes, and the messages, are only tested.
+  or time had changed, and with none of that sample left to try. Reading and comparing those,
+  waiting for a tree to settle, using a survey that found changes, and the messages are only tested.
 
 ### Proved of the check on disk
 - A verdict is given only after a check that began after the student's reply. In it, Linux gave the

@@ -57,8 +57,8 @@ def short_answer(top, answer, rivals):
 
 def listed_in(top, screen):
     """Reads a question's listing. The names in these trees need no quotes."""
-    listed, way = [Path(top)], []
-    for indent, name in re.findall(r"(?m)^    ((?:  )*)([^ /\n]+)", screen.split("Your working")[0]):
+    listing, listed, way = screen.split("Your working")[0], [Path(top)], []
+    for indent, name in re.findall(r"(?m)^    ((?:  )*)([^ /\n]+)", listing):
         way[len(indent) // 2 :] = [name]
         listed.append(Path(top, *way))
     return listed
@@ -78,7 +78,8 @@ def short_transcript(top, transcript):
 
 def short_explanation(top, explanation):
     lines = explanation.splitlines()
-    answers = [re.fullmatch(r"(That leads to |  )(the (?:file|folder|link) .*)", it) for it in lines]
+    answer_line = r"(That leads to |  )(the (?:file|folder|link) .*)"
+    answers = [re.fullmatch(answer_line, line) for line in lines]
     rivals = places_of(found[2] for found in answers if found)
     return [
         found[1] + short_answer(top, found[2], rivals) if found else short_line(top, line)

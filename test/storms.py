@@ -63,7 +63,7 @@ class Drill:
         self.run.stdin.write(b"a\n")
 
     def finish(self):
-        """Answers the open question and all the rest. Returns the exit code and what was printed."""
+        """Answers the open question and the rest. Returns the exit code and what was printed."""
         self.reply()
         while self.has_question():
             self.reply()
@@ -105,7 +105,8 @@ def test_no_question_is_lost(number, command):
     """This tree is so small that every survey of it finds the same questions."""
     top = f"small{number}"
     os.makedirs(f"{top}/d")
-    subprocess.run(f"cd {top}; touch f d/g; ln -s d/g l; cp -a . ../{top}.kept", shell=True, check=True)
+    fill = f"touch f d/g; ln -s d/g l; cp -a . ../{top}.kept"
+    subprocess.run(["sh", "-ec", fill], cwd=top, check=True)
 
     calm = Drill(top, 1000)
     assert calm.has_question()
