@@ -672,6 +672,20 @@ test "whatever fails, the record has each answer whose verdict was seen" with sc
   })
 }
 
+test "an answer is taken back if its write fails, and so does the first try to undo it"
+    with scenarios {
+  with_tree(() => {
+    kept = "{records.heading}\n{answer_line("/notes")}\n"
+    write_file("ana", kept)
+    session = simulate(
+      replay: "error(FileInfo.stat, 40, failed(other)), error(Disk.size, 2, failed(other))",
+      () => run_command("drill /t -n 2 --seed 2 --record ana", input: "a\nb\n"),
+    )
+    expect session.exit_code == 2 and session.stdout.contains("You got 0 of 0 right.\n")
+    expect read_file("ana") == kept
+  })
+}
+
 const empty_table = """
 
   Mistake                                               Tested  Likely  Possible  Since corrected
