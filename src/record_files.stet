@@ -96,9 +96,11 @@ pub fn Record.save(edit self, tree: Tree, response: Response) {
   }
 
   @log.cut_to(@end)  // A crash may have left part of a line.
-  @log.add(records.addition(@end, @lacks_newline, Graded { top: tree.top, response }))
-  @log.sync() catch e {
-    // The line is whole, and would count next time if the Appender had failed to cut it off.
+  {
+    @log.add(records.addition(@end, @lacks_newline, Graded { top: tree.top, response }))
+    @log.sync()
+  } catch e {
+    // The line may be whole, and would count next time if the Appender had failed to cut it off.
     if e.reason is not :changed { @log.cut_to(@end) }
     fail e
   }
