@@ -222,6 +222,7 @@ answer. A file's kind is checked just before it's opened, so a pipe or a device 
 in that instant is opened, without waiting, and then refused.
 
 The check of a record can likewise miss a move into the tree in the instant before a write. If a
-disk fails a save and then both tries to take it back, that answer stays in the record, and a report
-in the instant between a failed save and its removal may count it. Where a new record was created
-through a link, or in a folder that can't be listed, its name isn't synced against a power cut.
+disk fails a save and then both tries to take it back, that answer may stay in the record, and the
+drill says so. A report in the instant between a failed save and its removal may count it. Where a
+new record was created through a link, or in a folder that can't be listed, its name isn't synced
+against a power cut.

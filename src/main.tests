@@ -4,6 +4,7 @@ import server/scenarios {
   CommandResult, HostProcess, becomes_true, main_host, read_file, read_file_bytes, run_command,
   set_disk_fault, start_command, write_file,
 }
+import ./record_files
 import ./records
 import ./samples { put_link }
 
@@ -663,7 +664,10 @@ test "whatever fails, the record has each answer whose verdict was seen" with sc
     seen = before.size + session.stdout.count("Linux gives")
     expect seen <= saved.size <= seen + 1 and saved == asked.first_items(saved.size)
     if session.stdout.cut_text("You got ").1 is some(summary) {
-      expect summary[1..].starts_with(" of {saved.size - before.size} right.")
+      // If the disk fails both tries to take an answer back, it may stay, and the student is told.
+      may_have_stayed = session.stderr.contains(record_files.not_taken_back)
+      counted = if may_have_stayed { seen } else { saved.size }
+      expect summary[1..].starts_with(" of {counted - before.size} right.")
     }
 
     next = run_command("drill /t -n 1 --seed 3 --record ana", input: "a\n")
@@ -672,17 +676,24 @@ test "whatever fails, the record has each answer whose verdict was seen" with sc
   })
 }
 
-test "an answer is taken back if its write fails, and so does the first try to undo it"
+test "an answer whose write fails is taken back at the second try, or else the student is told"
     with scenarios {
   with_tree(() => {
     kept = "{records.heading}\n{answer_line("/notes")}\n"
     write_file("ana", kept)
+    faults = "error(FileInfo.stat, 40, failed(other)), error(Disk.size, 2, failed(other))"
+    fails_again = each(false, true)
     session = simulate(
-      replay: "error(FileInfo.stat, 40, failed(other)), error(Disk.size, 2, failed(other))",
+      replay: if fails_again {
+        "{faults}, error(FileInfo.stat, 41, failed(other))"
+      } else {
+        faults
+      },
       () => run_command("drill /t -n 2 --seed 2 --record ana", input: "a\nb\n"),
     )
     expect session.exit_code == 2 and session.stdout.contains("You got 0 of 0 right.\n")
-    expect read_file("ana") == kept
+    expect (read_file("ana") != kept) == fails_again
+    expect session.stderr.starts_with("{record_files.not_taken_back}\n") == fails_again
   })
 }
 

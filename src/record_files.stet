@@ -14,6 +14,9 @@ pub table Problem | message: LogLine {
   in_use          | "another drill is using this record"
 }
 
+pub const not_taken_back =
+  "pathdrill: the last answer couldn't be taken back, and may count next time"
+
 pub data Unusable { name: Text, problem: Problem, line: Int? = none }
 
 pub Unusable is Shown {
@@ -101,7 +104,10 @@ pub fn Record.save(edit self, tree: Tree, response: Response) {
     @log.sync()
   } catch e {
     // The line may be whole, and would count next time if the Appender had failed to cut it off.
-    if e.reason is not :changed { @log.cut_to(@end) }
+    if e.reason is not :changed {
+      @log.cut_to(@end) catch _ { io.print_error(not_taken_back) }
+    }
+
     fail e
   }
 
