@@ -225,4 +225,5 @@ The check of a record can likewise miss a move into the tree in the instant befo
 disk fails a save and then both tries to take it back, that answer may stay in the record, and the
 drill says so. A report in the instant between a failed save and its removal may count it. Where a
 new record was created through a link, or in a folder that can't be listed, its name isn't synced
-against a power cut.
+against a power cut. A power cut during a record's very first save can leave zeros in place of its
+heading. That file has no graded answer, but it's refused until it's removed or emptied.

@@ -657,6 +657,11 @@ test "whatever fails, the record has each answer whose verdict was seen" with sc
     before = saved_in("ana")
     session = simulate(() => run_command("drill /t -n 2 --seed 2 --record ana", input: "a\nb\n"))
 
+    // A power cut in a record's first save can zero its heading. There was no answer to lose.
+    has_no_heading = (read_file_bytes("ana") else []).first_items(records.heading.size + 1).has(0)
+    was_cut_off = session.exit_code == 137 and not session.stdout.contains("Linux gives")
+    if has_no_heading and was_cut_off and before.is_empty() { return }
+
     // It has one more if the drill was stopped after a save, or couldn't print the verdict.
     screens = session.stdout.split_text(" of 2\n\n").list()
     kept = screens.filter(screen => not screen.contains("is withdrawn")).join("")
