@@ -4,27 +4,25 @@
 None.
 
 ## Rules that must always hold
-1. I'm graded only on an answer that the real file system confirmed after I replied.
-2. If a question's files change while I think, it's withdrawn, and counts neither for nor against me.
+1. I'm graded only on an answer that the real file system confirmed after I replied. If that's a
+   file or a folder, I could really open it then.
+2. If a question's files change while I think, it's withdrawn, and doesn't count for or against me.
 3. I'm told that I have a misunderstanding only if it predicts exactly the answer that I gave.
-4. No two choices are the same, in their words or as two names for one file.
+4. No two choices are the same, in their words or as two names for one file, and a short choice fits
+   only one place in its question.
 5. Exactly one choice is right, and at least one wrong choice is where a known mistake leads.
 6. The route that I'm shown is the one that Linux takes.
-7. The drill never changes the practice tree.
+7. Nothing but the record is ever written, and the practice tree is never changed.
 8. No question comes up twice in a drill, even if it was withdrawn.
-9. If a verdict says that Linux gives me a file or folder, I could really open it after I replied.
+9. I'm never told that the questions have run out just because the tree was changing.
 10. No pipe or device in the tree can make a command hang.
 11. `survey` names every link that leaves the tree and comes back, with the place that Linux
     reaches.
-12. However a drill ends, my record holds every answer whose verdict I saw, once each and in order,
-    and no withdrawn question.
+12. However a drill ends, my record holds every whole answer that it had before, and every one whose
+    verdict I saw, once each and in order. It holds no withdrawn question.
 13. `report` says of a student just what their own summary would.
-14. Nothing but the record is ever written, and never in the practice tree.
-15. `--short` changes only how places are written. The same seed and replies give me the same
+14. `--short` changes only how places are written. The same seed and replies give me the same
     questions, grades, summary and record with it as without.
-16. No save loses a whole answer that my record held.
-17. A short choice fits only one place in its question.
-18. I'm never told that the questions have run out just because the tree was changing.
 
 ## Other rules
 - The common mistakes are the seven in README.md's table, and no others.
@@ -61,7 +59,7 @@ None.
   survey. One that can't be confirmed after the reply is withdrawn and replaced.
 - A search for a question surveys the tree again after a withdrawal or its first sign of a change,
   and then whenever it has no question left to try. Its ten seconds count from the reply, or from
-  the end of the drill's first survey. It may always start one survey, however late, for rule 18.
+  the end of the drill's first survey. It may always start one survey, however late, for rule 9.
 - The questions have run out only if a new survey finds that no name has come or gone, and that no
   file of a remaining question has changed. If the search has seen a change, that has to hold for
   three seconds. A tree that lies empty for longer is taken to have no questions.
