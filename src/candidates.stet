@@ -1,7 +1,7 @@
 // Proposes paths around the tree's links and files, and keeps those that make puzzles.
 import random { Rng }
 import ./places { Place }
-import ./puzzles { Puzzle }
+import ./puzzles { Puzzle, PuzzleId }
 import ./routes { Answer }
 import ./trees { Tree }
 
@@ -14,17 +14,18 @@ pub fn find_puzzles(tree: Tree, edit rng: Rng) -> List<Puzzle> {
   claim puzzles.are_distinct(result)
 
   folders = tree.listings.keys()
-  var found = List<Puzzle>(), tried = Set<(Place, Text)>()
+  var found = List<Puzzle>(), tried = Set<PuzzleId>()
   for anchor in anchors(tree, edit rng) {
     invariant puzzles.are_distinct(found)
-    invariant every puzzle in found { tried.has((puzzle.start, puzzle.path)) }
+    invariant every puzzle in found { tried.has(puzzle.id()) }
 
     tails = endings(tree, anchor, edit rng)
     for start in starts(tree, anchor, folders, edit rng) {
       for tail in tails {
         path = places.path_between(start, anchor) + tail
-        if tried.has((start, path)) { continue }
-        tried.add((start, path))
+        id = PuzzleId { start, path }
+        if tried.has(id) { continue }
+        tried.add(id)
         if Puzzle.of(tree, start, path) is some(puzzle) { found.push(puzzle) }
       }
     }
@@ -32,7 +33,7 @@ pub fn find_puzzles(tree: Tree, edit rng: Rng) -> List<Puzzle> {
 
   spec in_order = found
   rng.shuffle(edit found)
-  proof permutation_distinct(found, in_order, puzzle => (puzzle.start, puzzle.path))
+  proof permutation_distinct(found, in_order, puzzle => puzzle.id())
   found
 }
 

@@ -7,7 +7,7 @@ import ./diagnosis { Response }
 import ./disk { Doubt }
 import ./places { Place }
 import ./planning
-import ./puzzles { Puzzle }
+import ./puzzles { Puzzle, PuzzleId }
 import ./questions { Choice, Question }
 import ./record_files { Record }
 import ./screens { Reply }
@@ -78,11 +78,11 @@ type Drill {
   sample: List<Puzzle>,  // the questions that were drawn from the tree
   pool: List<Puzzle>,    // those that are neither used nor passed over
   rng: Rng,
-  is_stale: Bool = false,               // whether a change has been noticed since the survey
-  used: Set<(Place, Text)> = Set(),     // so that a new survey doesn't bring back an old question
-  last_changes: Set<Place> = Set(),     // what the latest survey found to have changed
-  put_off: Set<(Place, Text)> = Set(),  // the questions that would probably be withdrawn
-  saved: List<Response>,                // the answers from earlier drills
+  is_stale: Bool = false,            // whether a change has been noticed since the survey
+  used: Set<PuzzleId> = Set(),       // so that a new survey doesn't bring back an old question
+  last_changes: Set<Place> = Set(),  // what the latest survey found to have changed
+  put_off: Set<PuzzleId> = Set(),    // the questions that would probably be withdrawn
+  saved: List<Response>,             // the answers from earlier drills
   today: List<Response> = [],
   withdrawn: Size = 0,
   has_asked: Bool = false,
@@ -90,7 +90,7 @@ type Drill {
   // No question is left over from an earlier survey.
   claim every puzzle in @sample { puzzle.is_about(@tree) }
   claim every puzzle in @pool { puzzle.is_about(@tree) }
-  claim every puzzle in @pool { not @used.has((puzzle.start, puzzle.path)) }
+  claim every puzzle in @pool { not @used.has(puzzle.id()) }
   claim puzzles.are_distinct(@sample)
   claim puzzles.are_distinct(@pool)
 
@@ -113,9 +113,7 @@ fn Drill.ask_all(edit self, count: Int, take record: Record?, style: Style) {
 
   var input = io.stdin()
   while @today.size < count {
-    invariant every screens.question(_, earlier, _, _) returned _ {
-      @used.has((earlier.puzzle.start, earlier.puzzle.path))
-    }
+    invariant every screens.question(_, earlier, _, _) returned _ { @used.has(earlier.puzzle.id()) }
 
     invariant (record is none) == (old record is none)
     invariant if record is not none { Record.save.calls.size == screens.verdict.calls.size }
@@ -175,16 +173,13 @@ fn Drill.next_question(edit self, began: MonotonicTime) -> Question? {
 
   claim every asked in old @used { @used.has(asked) }
   claim if succeeds and result is some(question) {
-    not (old @used).has((question.puzzle.start, question.puzzle.path))
-      and @used.has((question.puzzle.start, question.puzzle.path))
+    not (old @used).has(question.puzzle.id()) and @used.has(question.puzzle.id())
   }
 
   // A question is used up only by being shown.
   claim every asked in @used {
     (old @used).has(asked)
-      or (succeeds
-        and result is some(question)
-        and asked == (question.puzzle.start, question.puzzle.path))
+      or (succeeds and result is some(question) and asked == question.puzzle.id())
   }
 
   if @search_pool(has_surveyed: false) is some(question) { return question }
@@ -220,7 +215,7 @@ fn Drill.search_pool(edit self, has_surveyed: Bool) -> Question? {
     puzzle = @pool.swap_remove(try planning.pick(@pool, @saved, @today, @put_off))
     question = Question.new(@tree, puzzle, edit @rng)
     doubt = doubt_about(@tree, question) else {
-      @used.add((puzzle.start, puzzle.path))
+      @used.add(puzzle.id())
       return question
     }
 
@@ -259,7 +254,7 @@ fn Drill.survey_again(edit self) -> Bool {
 
   // Whatever was passed over gets another try.
   claim if succeeds {
-    every puzzle in @sample { @used.has((puzzle.start, puzzle.path)) or @pool.has(puzzle) }
+    every puzzle in @sample { @used.has(puzzle.id()) or @pool.has(puzzle) }
   }
 
   tree = disk.survey(@tree.top)
@@ -270,7 +265,7 @@ fn Drill.survey_again(edit self) -> Bool {
     @sample = candidates.find_puzzles(@tree, edit @rng)
   }
 
-  @pool = @sample.filter(puzzle => not @used.has((puzzle.start, puzzle.path)))
+  @pool = @sample.filter(puzzle => not @used.has(puzzle.id()))
   @is_stale = false
 
   // What has changed for two surveys running, as a log does, is likely to change again.
@@ -279,10 +274,10 @@ fn Drill.survey_again(edit self) -> Bool {
   not has_kept_its_names or @pool.any(puzzle => needs_any(@last_changes, @tree, puzzle))
 }
 
-fn questions_that_need(files: Set<Place>, tree: Tree, pool: [Puzzle]) -> Set<(Place, Text)> {
-  var found = Set<(Place, Text)>()
+fn questions_that_need(files: Set<Place>, tree: Tree, pool: [Puzzle]) -> Set<PuzzleId> {
+  var found = Set<PuzzleId>()
   for puzzle in pool {
-    if needs_any(files, tree, puzzle) { found.add((puzzle.start, puzzle.path)) }
+    if needs_any(files, tree, puzzle) { found.add(puzzle.id()) }
   }
 
   found

@@ -1,8 +1,8 @@
 // Chooses the next question from the answers so far.
 import ./diagnosis { Finding, Response, Standing }
 import ./mistakes { Mistake }
-import ./places { Place }
-import ./puzzles { Puzzle }
+import ./places
+import ./puzzles { Puzzle, PuzzleId }
 
 // After this many questions running on known mistakes, the drill takes a turn on something else, or
 // a student's other mistakes would never be found.
@@ -16,7 +16,7 @@ pub fn pick(
   pool: [Puzzle],
   saved: [Response],
   today: [Response],
-  put_off: Set<(Place, Text)> = Set(),
+  put_off: Set<PuzzleId> = Set(),
 ) -> Int? {
   // A drill doesn't end early for want of new questions.
   claim (result is none) == pool.is_empty()
@@ -25,9 +25,7 @@ pub fn pick(
   claim if result is some(at) and is_among(pool[at], saved) {
     (every other in pool { is_among(other, saved) }) or any mistake in Mistake.all {
       pool[at].reveals(mistake) and every other in pool {
-        if other.reveals(mistake) {
-          is_among(other, saved) or put_off.has((other.start, other.path))
-        }
+        if other.reveals(mistake) { is_among(other, saved) or put_off.has(other.id()) }
       }
     }
   }
@@ -37,13 +35,13 @@ pub fn pick(
   spec known = diagnosis.findings(saved + today)
   claim if is_due_a_turn(saved + today, known) and result is some(at) {
     not shows_likely(pool[at], known) or every other in pool {
-      shows_likely(other, known) or is_among(other, saved) or put_off.has((other.start, other.path))
+      shows_likely(other, known) or is_among(other, saved) or put_off.has(other.id())
     }
   }
 
   history = saved + today
   findings = diagnosis.findings(history)
-  answered = Set.of(saved.map(past => (past.puzzle.start, past.puzzle.path)))
+  answered = Set.of(saved.map(past => past.puzzle.id()))
   Aim { suspects, resting } = aim(findings, testable_mistakes(pool, answered, put_off), history)
   held = findings.filter(found => found.standing != :overcome).map(found => found.mistake)
   times_tested = Mistake.all.map(mistake => history.count(past => is_fair_test(past, mistake)))
@@ -54,11 +52,11 @@ pub fn pick(
   })
 
   best = pool.find_max_by(puzzle => {
-    question = (puzzle.start, puzzle.path)
-    is_new = not answered.has(question)
+    id = puzzle.id()
+    is_new = not answered.has(id)
     (
       is_new or worth_a_repeat.any(mistake => puzzle.reveals(mistake)),
-      not put_off.has(question),
+      not put_off.has(id),
       not resting.any(mistake => puzzle.reveals(mistake)),
       insight(puzzle, suspects, held),
       novelty(puzzle, times_tested, held),
@@ -68,21 +66,16 @@ pub fn pick(
   })
 
   // The key's first part outranks the rest, so a needless repeat loses to any new question.
-  prove every other in pool {
-    is_among(other, saved) == answered.has((other.start, other.path))
-  }
+  prove every other in pool { is_among(other, saved) == answered.has(other.id()) }
 
   prove every mistake in worth_a_repeat {
     every other in pool {
-      if other.reveals(mistake) {
-        is_among(other, saved) or put_off.has((other.start, other.path))
-      }
+      if other.reveals(mistake) { is_among(other, saved) or put_off.has(other.id()) }
     }
   }
 
-  prove if best is some(at) and any other in pool { not answered.has((other.start, other.path)) } {
-    not answered.has((pool[at].start, pool[at].path))
-      or worth_a_repeat.any(mistake => pool[at].reveals(mistake))
+  prove if best is some(at) and any other in pool { not answered.has(other.id()) } {
+    not answered.has(pool[at].id()) or worth_a_repeat.any(mistake => pool[at].reveals(mistake))
   }
 
   prove if is_due_a_turn(history, findings) {
@@ -94,8 +87,8 @@ pub fn pick(
   prove if best is some(at) and resting.any(mistake => pool[at].reveals(mistake)) {
     every other in pool {
       resting.any(mistake => other.reveals(mistake))
-        or answered.has((other.start, other.path))
-        or put_off.has((other.start, other.path))
+        or answered.has(other.id())
+        or put_off.has(other.id())
     }
   }
 
@@ -123,13 +116,11 @@ spec fn shows_likely(puzzle: Puzzle, findings: [Finding]) -> Bool {
 fn has_new_test(
   pool: [Puzzle],
   mistake: Mistake,
-  answered: Set<(Place, Text)>,
-  put_off: Set<(Place, Text)>,
+  answered: Set<PuzzleId>,
+  put_off: Set<PuzzleId>,
 ) -> Bool {
   pool.any(puzzle => {
-    puzzle.reveals(mistake)
-      and not answered.has((puzzle.start, puzzle.path))
-      and not put_off.has((puzzle.start, puzzle.path))
+    puzzle.reveals(mistake) and not answered.has(puzzle.id()) and not put_off.has(puzzle.id())
   })
 }
 
@@ -137,15 +128,14 @@ fn has_new_test(
 // it has a new one that isn't.
 fn testable_mistakes(
   pool: [Puzzle],
-  answered: Set<(Place, Text)>,
-  put_off: Set<(Place, Text)>,
+  answered: Set<PuzzleId>,
+  put_off: Set<PuzzleId>,
 ) -> List<Mistake> {
   are_put_off_reached =
     not Mistake.all.any(mistake => has_new_test(pool, mistake, answered, put_off))
   Mistake.all.filter(mistake => {
     pool.any(puzzle => {
-      puzzle.reveals(mistake)
-        and (are_put_off_reached or not put_off.has((puzzle.start, puzzle.path)))
+      puzzle.reveals(mistake) and (are_put_off_reached or not put_off.has(puzzle.id()))
     })
   })
 }

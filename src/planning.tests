@@ -92,11 +92,11 @@ test "most of a drill's paths lead somewhere" {
 test "a puzzle that's put off is picked only when no other is left" {
   var rng = random.new(0)
   pool = candidates.find_puzzles(samples.classroom(), edit rng)
-  var put_off = Set.of(pool.map(puzzle => (puzzle.start, puzzle.path)))
+  var put_off = Set.of(pool.map(puzzle => puzzle.id()))
   expect pick(pool, [], [], put_off) == pick(pool, [], [])
 
   other = each(0..3)
-  _ = put_off.swap_remove((pool[other].start, pool[other].path))
+  _ = put_off.swap_remove(pool[other].id())
   expect pick(pool, [], [], put_off) == other
 }
 
@@ -162,7 +162,7 @@ test "a saved question tests a mistake whose new ones are all put off" {
   saved = [pool[0], pool[2]].map(puzzle => Response { puzzle, answer: puzzle.truth })
   today = [Response { puzzle: pool[2], answer: pool[2].truth }]
   expect pick(pool, saved, today) == 1
-  expect pick(pool, saved, today, Set.of([(pool[1].start, pool[1].path)])) == 0
+  expect pick(pool, saved, today, Set.of([pool[1].id()])) == 0
 }
 
 // Answers that leave some mistakes likely and some possible, in a tree with every sort of link.
@@ -186,12 +186,12 @@ test "no three questions running ignore all of a student's mistakes that could b
   // The questions on some mistakes keep changing, or else all the questions do.
   restless = rng.sample(Mistake.all, [0, 1, 2, Mistake.all.size][rng.below(4)])
   changing = pool.filter(puzzle => restless.any(mistake => puzzle.reveals(mistake)))
-  put_off = Set.of(changing.map(puzzle => (puzzle.start, puzzle.path)))
+  put_off = Set.of(changing.map(puzzle => puzzle.id()))
 
   var today = List<Response>()
   while today.size < 9 and pick(pool, saved, today, put_off) is some(at) {
     history = saved + today
-    calm = pool.filter(puzzle => not put_off.has((puzzle.start, puzzle.path)))
+    calm = pool.filter(puzzle => not put_off.has(puzzle.id()))
     on_offer = if calm.is_empty() { pool } else { calm }
     open = diagnosis.findings(history)
       .filter(found => found.standing != :overcome)

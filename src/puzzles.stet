@@ -18,6 +18,12 @@ pub type Puzzle {
 
 pub Puzzle is Json
 
+// Two puzzles are the same question if they ask about one path from one working folder, even if
+// the tree has changed between them.
+pub data PuzzleId { start: Place, path: Text }
+
+pub fn Puzzle.id(self) -> PuzzleId { PuzzleId { start: @start, path: @path } }
+
 // Whether a puzzle has this tree's answers: the true one, and that of just those mistakes which
 // lead somewhere else.
 pub spec fn Puzzle.is_about(self, tree: Tree) -> Bool {
@@ -41,10 +47,8 @@ pub spec fn Puzzle.has_no_alias(self, tree: Tree) -> Bool {
   }
 }
 
-// No two ask about the same path from the same working folder.
-pub spec fn are_distinct(pool: [Puzzle]) -> Bool {
-  pool.all_distinct(puzzle => (puzzle.start, puzzle.path))
-}
+// No two are the same question.
+pub spec fn are_distinct(pool: [Puzzle]) -> Bool { pool.all_distinct(puzzle => puzzle.id()) }
 
 // Reads a path in every way. Returns none if they all agree, or if a student's answer couldn't be
 // traced to its mistake: when a reading leaves the survey, or two reach one file by different
