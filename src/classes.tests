@@ -1,9 +1,8 @@
-import ./puzzles { Puzzle }
 import ./samples
 
 // An answer in the classroom's tree, as a student with this mistake, or with none, would give it.
 fn answer(start: Str, path: Str, mistake: Mistake?) -> Graded {
-  puzzle = Puzzle.of(samples.classroom(), start, path) else panic("no puzzle")
+  puzzle = samples.puzzle(start, path)
   given = if mistake is some(held) { puzzle.answer_under(held) } else { puzzle.truth }
   Graded { top: "/t", response: Response { puzzle, answer: given } }
 }
@@ -39,7 +38,7 @@ test "a report has each student's findings, and then the mistakes in order of ne
 }
 
 test "a path that begins with a dash goes last in the command" {
-  puzzle = Puzzle.of(samples.tree_of(["-x/a b"]), "/t", "-x/a b/") else panic("no puzzle")
+  puzzle = samples.puzzle("/t", "-x/a b/", samples.tree_of(["-x/a b"]))
   expect explain_command(Graded { top: "/t", response: Response { puzzle, answer: :missing } })
     == "pathdrill explain /t --from /t -- '-x/a b/'"
 }

@@ -1,23 +1,19 @@
 import ./samples
 
-fn puzzle_at(start: Str, path: Str) -> Puzzle {
-  Puzzle.of(samples.classroom(), start, path) else panic("no puzzle")
-}
-
 // Each letter is an answer. r is right, c is canceling's alone, w is the working folder's alone, s
 // is shared by the two mistakes about relative targets, x is no mistake's, and u is a right answer
 // to an unrelated question.
 fn history_of(letters: Str) -> List<Response> {
-  puzzle = puzzle_at("/t/home/app", "../live/../notes")
+  puzzle = samples.puzzle("/t/home/app", "../live/../notes")
   letters.bytes.map(letter => match letter {
     'r' => Response { puzzle, answer: puzzle.truth }
     'c' => Response { puzzle, answer: :place("/t/home/notes") }
     's' => Response { puzzle, answer: :missing }
     'w' => Response {
-      puzzle: puzzle_at("/t/home", "../srv/latest"),
+      puzzle: samples.puzzle("/t/home", "../srv/latest"),
       answer: :place("/t/home/app/run"),
     }
-    'u' => Response { puzzle: puzzle_at("/t/home", "notes/"), answer: :not_folder }
+    'u' => Response { puzzle: samples.puzzle("/t/home", "notes/"), answer: :not_folder }
     else => Response { puzzle, answer: :not_folder }
   })
 }

@@ -70,7 +70,7 @@ test "after an answer that two mistakes predict, the next question tells them ap
   var rng = random.new(each(0..3))
   tree = samples.classroom()
   pool = candidates.find_puzzles(tree, edit rng)
-  puzzle = Puzzle.of(tree, "/t/home/app", "../live/../notes") else panic("no puzzle")
+  puzzle = samples.puzzle("/t/home/app", "../live/../notes", tree)
   next = pool[pick(pool, [], [Response { puzzle, answer: :missing }]) else panic("no pick")]
   expect next.answer_under(:target_from_working_folder)
     != next.answer_under(:target_from_inside_link)

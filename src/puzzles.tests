@@ -1,7 +1,7 @@
 import ./samples
 
 test "an answer is blamed on just the mistakes that lead to it" {
-  puzzle = Puzzle.of(samples.classroom(), "/t/home/app", "../live/../notes") else panic("no puzzle")
+  puzzle = samples.puzzle("/t/home/app", "../live/../notes")
   expect puzzle.truth == :place("/t/srv/notes")
   expect puzzle.blame(:place("/t/home/notes")) == [:cancels_parent]
   expect puzzle.blame(:missing) == [:target_from_working_folder, :target_from_inside_link]

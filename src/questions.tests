@@ -21,8 +21,7 @@ test "each question offers the truth and every misreading, once each" (seed: u16
 
 fn classic_question(seed: Int) -> Question {
   var rng = random.new(seed)
-  tree = samples.classroom()
-  Question.new(tree, Puzzle.of(tree, "/t/home", "live/../notes") else panic("no puzzle"), edit rng)
+  Question.new(samples.classroom(), samples.puzzle("/t/home", "live/../notes"), edit rng)
 }
 
 test "a question watches the wrong routes as well as the true one" {

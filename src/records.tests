@@ -1,7 +1,6 @@
 import random
 import system
 import ./candidates
-import ./puzzles { Puzzle }
 import ./samples
 
 fn record_of(answers: [Graded]) -> Text {
@@ -11,7 +10,7 @@ fn record_of(answers: [Graded]) -> Text {
 }
 
 fn canceled() -> Graded {
-  puzzle = Puzzle.of(samples.classroom(), "/t/home", "live/../notes") else panic("no puzzle")
+  puzzle = samples.puzzle("/t/home", "live/../notes")
   Graded { top: "/t", response: Response { puzzle, answer: :place("/t/home/notes") } }
 }
 

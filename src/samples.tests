@@ -1,9 +1,10 @@
-// Trees for the other modules' tests.
+// Trees and puzzles for the other modules' tests.
 import io
 import random { Rng }
 import system
 import unix { FileControl }
 import ./places
+import ./puzzles { Puzzle }
 import ./trees { Entry, Identity, Kind, Tree }
 
 // Builds a tree at /t from lines such as "folder/", "folder/file", "link -> target" and
@@ -56,6 +57,11 @@ pub fn classroom() -> Tree {
     "srv/app/run",
     "srv/latest -> app/run",
   ])
+}
+
+// The path has to be one that some mistake gets wrong.
+pub fn puzzle(start: Str, path: Str, tree: Tree = classroom()) -> Puzzle {
+  Puzzle.of(tree, start, path) else panic("no puzzle")
 }
 
 // A small tree with few names, so that links often meet each other. It has hard links too.

@@ -1,13 +1,10 @@
 import random
-import ./puzzles { Puzzle }
 import ./routes { Answer }
 import ./samples
 
 fn classic() -> Question {
   var rng = random.new(0)
-  tree = samples.classroom()
-  puzzle = Puzzle.of(tree, "/t/home/app", "../live/../notes") else panic("no puzzle")
-  Question.new(tree, puzzle, edit rng)
+  Question.new(samples.classroom(), samples.puzzle("/t/home/app", "../live/../notes"), edit rng)
 }
 
 test "a question shows the part of the tree that any reading needs" {
@@ -34,7 +31,7 @@ test "a link's target is quoted like any other name" {
   var rng = random.new(0)
   tree = samples.tree_of(["\t", "far -> /t/\t", "near -> ./\t"])
   (path, target) = each(("far", `$'/t/\t'`), ("near", `$'./\t'`))
-  puzzle = Puzzle.of(tree, "/t", path) else panic("no puzzle")
+  puzzle = samples.puzzle("/t", path, tree)
   asked = Question.new(tree, puzzle, edit rng)
   expect question(tree, asked, 1, 1).contains(" -> {target}\n")
   expect verdict(
@@ -110,7 +107,7 @@ test "every verdict has Linux's answer and route, whatever the student chose" {
 test "a short verdict has its choice's words, though the route keeps to two names" {
   var rng = random.new(0)
   tree = samples.classroom()
-  puzzle = Puzzle.of(tree, "/t/home", "live/../app/run") else panic("no puzzle")
+  puzzle = samples.puzzle("/t/home", "live/../app/run", tree)
   var asked = Question.new(tree, puzzle, edit rng)
   asked.restyle(tree, wording.short)
   screen = question(tree, asked, 1, 1)
