@@ -5,6 +5,7 @@ import io
 import system { FsError }
 import unix { FileInfo, Metadata }
 import ./places { Place }
+import ./puzzles { Puzzle }
 import ./routes { Answer }
 import ./trees { Entry, Identity, Kind, Stamp, Tree }
 
@@ -57,16 +58,11 @@ fn survey_folder(edit tree: Tree, folder: Str) -> List<Place> {
 pub type Doubt = changed(Place) | kernel_disagrees | unreadable(reason: Text)
 
 // A question asks what opening a path gives, so an answer that's a place has to open as well.
-pub fn find_doubt_in_question(
-  tree: Tree,
-  start: Str,
-  path: Str,
-  answer: Answer,
-  watched: [Place],
-) -> Doubt? {
+pub fn find_doubt_in_puzzle(tree: Tree, puzzle: Puzzle, watched: [Place]) -> Doubt? {
   // Opening can wait for another program's lease, so the check for changes comes after it.
-  refusal = if answer is :place(place) { refusal_to_open(place) } else { none }
-  find_doubt(tree, start, path, answer, watched) else Doubt.unreadable("{try refusal}")
+  refusal = if puzzle.truth is :place(place) { refusal_to_open(place) } else { none }
+  find_doubt(tree, puzzle.start, puzzle.path, puzzle.truth, watched)
+    else Doubt.unreadable("{try refusal}")
 }
 
 // Returns the tree's files that can't be a right answer, each with the reason.

@@ -119,13 +119,14 @@ test "a question's answer has to open, though a path can be confirmed to lead th
     ("live", "/t/srv/app", 0o111),
     ("live", "/t/srv/app", 0o333),
   )
-  expect find_doubt_in_question(survey("/t"), "/t/home", path, :place(place), [place]) is none
+  puzzle = samples.puzzle("/t/home", path, survey("/t"))
+  expect puzzle.truth == :place(place)
+  expect find_doubt_in_puzzle(survey("/t"), puzzle, [place]) is none
 
   file_details.chmod(path_of(place), mode)
   tree = survey("/t")
   expect find_doubt(tree, "/t/home", path, :place(place), [place]) is none
-  expect find_doubt_in_question(tree, "/t/home", path, :place(place), [place])
-    == :unreadable("access is denied")
+  expect find_doubt_in_puzzle(tree, puzzle, [place]) == :unreadable("access is denied")
 }
 
 test "a folder is listed if the system can't say whether it may be read" {

@@ -214,7 +214,7 @@ fn Drill.search_pool(edit self, has_surveyed: Bool) -> Question? {
   while has_surveyed or not @is_stale {
     puzzle = @pool.swap_remove(try planning.pick(@pool, @saved, @today, @put_off))
     question = Question.new(@tree, puzzle, edit @rng)
-    doubt = doubt_about(@tree, question) else {
+    doubt = disk.find_doubt_in_puzzle(@tree, puzzle, question.watched) else {
       @used.add(puzzle.id())
       return question
     }
@@ -230,13 +230,7 @@ fn Drill.search_pool(edit self, has_surveyed: Bool) -> Question? {
 fn Drill.pass_over_the_doubtful(edit self) {
   var has_seen_change = false
   @pool.retain(puzzle => {
-    doubt = disk.find_doubt_in_question(
-      @tree,
-      puzzle.start,
-      puzzle.path,
-      puzzle.truth,
-      puzzle.files(@tree),
-    )
+    doubt = disk.find_doubt_in_puzzle(@tree, puzzle, puzzle.files(@tree))
     if doubt is some(:changed(_)) { has_seen_change = true }
     doubt is none
   })
@@ -317,13 +311,11 @@ fn take_answer(tree: Tree, question: Question, edit input: io.Reader) -> Outcome
   }
 
   :choose(choice) = read_reply(question.choices, edit input) else return :stopped
-  if doubt_about(tree, question) is some(doubt) { return :withdrawn(doubt) }
-  :confirmed(Response { puzzle: question.puzzle, answer: choice.answer })
-}
+  if disk.find_doubt_in_puzzle(tree, question.puzzle, question.watched) is some(doubt) {
+    return :withdrawn(doubt)
+  }
 
-fn doubt_about(tree: Tree, question: Question) -> Doubt? {
-  puzzle = question.puzzle
-  disk.find_doubt_in_question(tree, puzzle.start, puzzle.path, puzzle.truth, question.watched)
+  :confirmed(Response { puzzle: question.puzzle, answer: choice.answer })
 }
 
 fn read_reply(choices: [Choice], edit input: io.Reader) -> Reply {

@@ -121,8 +121,7 @@ fn describe(tree: Tree) {
   var rng = random.new(0)  // The same tree always gets the same report.
   var confirmed = List<Puzzle>()
   for puzzle in candidates.find_puzzles(tree, edit rng) {
-    watched = puzzle.files(tree)
-    doubt = disk.find_doubt_in_question(tree, puzzle.start, puzzle.path, puzzle.truth, watched)
+    doubt = disk.find_doubt_in_puzzle(tree, puzzle, puzzle.files(tree))
     if doubt is none { confirmed.push(puzzle) }
   }
 
