@@ -51,10 +51,14 @@ claim never uses files except [
 
 // Sets questions about the paths and links in a practice tree.
 type Command =
-  | drill(tree: cli.File, Drill)  // ask a student questions
-  | survey(tree: cli.File)  // say what the tree holds, and which mistakes it can reveal
-  | explain(tree: cli.File, path: TypedPath, Explain)  // show one path's route and its misreadings
-  | report(files: Records)  // say what each student gets wrong, and what the class does
+  // ask a student questions
+  | drill(tree: cli.File, DrillOptions)
+  // say what the tree holds, and which mistakes it can reveal
+  | survey(tree: cli.File)
+  // show one path's route and its misreadings
+  | explain(tree: cli.File, path: TypedPath, ExplainOptions)
+  // say what each student gets wrong, and what the class does
+  | report(files: Records)
 
 type Records = List<cli.File> where it.size > 0, "name at least one record"
 
@@ -62,21 +66,21 @@ type TypedPath = Text where not it.is_empty(), "can't be empty"
 
 type Count = Int where it >= 1, "has to be at least 1"
 
-data Drill {
+data DrillOptions {
   questions: Count = 10,  // how many answers to grade
   seed: u64?,             // repeat a drill, given the same tree, record and answers
   record: cli.File?,      // one student's record, to go on from and to save each answer in
   short: Bool,            // write each place in the tree as …/ and its last two names
 }
 
-data Explain {
+data ExplainOptions {
   from: TypedPath = ".",  // the working folder, as a path from the tree's top
   short: Bool,            // write each place in the tree as …/ and its last two names
 }
 
 Command is cli.Cli
-Drill is cli.Cli { questions as "-n --questions", record as "--record FILE" }
-Explain is cli.Cli { from as "--from FOLDER" }
+DrillOptions is cli.Cli { questions as "-n --questions", record as "--record FILE" }
+ExplainOptions is cli.Cli { from as "--from FOLDER" }
 
 // The tree was read, but it doesn't allow what was asked for.
 type Refusal { message: Text }
@@ -87,7 +91,7 @@ fn style_of(is_short: Bool) -> Style {
   if is_short { wording.short } else { :whole }
 }
 
-fn drill(take tree: Tree, options: Drill) {
+fn drill(take tree: Tree, options: DrillOptions) {
   // The one file that's opened for writing is the one that --record names.
   claim before io.open_appender(path, _, _, _) {
     options.record is some(file) and identical(path, file.path())
