@@ -13,6 +13,7 @@ import ./puzzles { Puzzle }
 import ./record_files { Record, Unusable }
 import ./reports
 import ./routes
+import ./supplies
 import ./trees { Identity, Tree }
 import ./wording { Style }
 
@@ -199,7 +200,7 @@ fn main() -> u8 {
     match e {
       Refusal(refusal) => io.report(1, "pathdrill: {system.unquoted_line(refusal.message)}")
       Unusable(failure) => io.report(2, "pathdrill: {failure}")
-      drills.KeepsChanging(_) => io.report(2, "pathdrill: the tree keeps changing")
+      supplies.KeepsChanging(_) => io.report(2, "pathdrill: the tree keeps changing")
       io.Error(failure) => io.report(2, "pathdrill: {failure}")
     }
   }
