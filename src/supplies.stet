@@ -43,8 +43,11 @@ pub fn Supply.new(take tree: Tree, take rng: Rng) -> Supply {
 // After this, the next search begins with a new survey.
 pub fn Supply.note_change(edit self) { @is_stale = true }
 
-// Surveys the tree again for as long as changes spoil the search. Returns none if the questions
-// have really run out.
+// Searches for a question, and surveys the tree again for as long as changes spoil that. A search
+// ends in one of three ways:
+// - It returns a question that the disk has just confirmed.
+// - It returns none, once a new survey has no question and the tree has settled.
+// - It fails with KeepsChanging, if neither has happened within `longest_search`.
 pub fn Supply.next_question(
   edit self,
   saved: [Response],
@@ -58,7 +61,7 @@ pub fn Supply.next_question(
 
   // The questions have run out only if neither a new survey nor a check after it found a change.
   claim if succeeds and result is none {
-    last Supply.survey_again returned false and @pool.is_empty() and not @is_stale
+    last Supply.survey_again returned :still and @pool.is_empty() and not @is_stale
   }
 
   claim before planning.pick(_, earlier, latest, _) { earlier == saved and latest == today }
@@ -84,16 +87,15 @@ pub fn Supply.next_question(
       or (succeeds and result is some(question) and asked == question.puzzle.id())
   }
 
-  if @search_pool(saved, today, has_surveyed: false) is some(question) { return question }
+  if @search_until_stale(saved, today) is some(question) { return question }
 
   // Even if no change has been seen, the old survey may have been made in the middle of one.
   if not @is_stale { _ = tasks.sleep(time_between_surveys) }
   var now = Clock.monotonic(), settled_at = began
   loop {
-    was_stale = @is_stale
-    has_changed = @survey_again()
-    if @search_pool(saved, today, has_surveyed: true) is some(question) { return question }
-    if was_stale or has_changed or @is_stale {
+    activity = @survey_again()
+    if @search_whole_pool(saved, today) is some(question) { return question }
+    if activity is :changing or @is_stale {
       settled_at = Clock.monotonic() + time_to_settle
     } else if now >= settled_at {
       return none
@@ -105,32 +107,43 @@ pub fn Supply.next_question(
   }
 }
 
-// Passes over any question that's already doubtful, so that the student doesn't spend time on it.
-// A search's first sign of a change calls for a survey. After that, it makes do with what's left.
-fn Supply.search_pool(
-  edit self,
-  saved: [Response],
-  today: [Response],
-  has_surveyed: Bool,
-) -> Question? {
+// A survey from before this search is trusted only until the first sign of a change.
+fn Supply.search_until_stale(edit self, saved: [Response], today: [Response]) -> Question? {
   claim disk.survey never called and Clock.monotonic never called
-  claim if result is none {
-    identical(@used, old @used) and (@pool.is_empty() or not has_surveyed)
-  }
+  claim if result is none { identical(@used, old @used) }
 
-  while has_surveyed or not @is_stale {
-    puzzle = @pool.swap_remove(try planning.pick(@pool, saved, today, @put_off))
-    question = Question.new(@tree, puzzle, edit @rng)
-    doubt = disk.find_doubt_in_puzzle(@tree, puzzle, question.watched) else {
-      @used.add(puzzle.id())
-      return question
-    }
-
-    if doubt is :changed(_) { @is_stale = true }
-    if has_surveyed { @pass_over_the_doubtful() }
+  while not @is_stale and not @pool.is_empty() {
+    if @try_best(saved, today) is some(question) { return question }
   }
 
   none
+}
+
+// Another survey might be no better than a new one, so this makes do with what hasn't changed.
+fn Supply.search_whole_pool(edit self, saved: [Response], today: [Response]) -> Question? {
+  claim disk.survey never called and Clock.monotonic never called
+  claim if result is none { identical(@used, old @used) and @pool.is_empty() }
+
+  while not @pool.is_empty() {
+    if @try_best(saved, today) is some(question) { return question }
+    @pass_over_the_doubtful()
+  }
+
+  none
+}
+
+// Takes the most useful question out of the pool. If it's already doubtful, it's passed over, so
+// that the student doesn't spend time on it.
+fn Supply.try_best(edit self, saved: [Response], today: [Response]) -> Question? {
+  puzzle = @pool.swap_remove(try planning.pick(@pool, saved, today, @put_off))
+  question = Question.new(@tree, puzzle, edit @rng)
+  if disk.find_doubt_in_puzzle(@tree, puzzle, question.watched) is some(doubt) {
+    if doubt is :changed(_) { @is_stale = true }
+    return none
+  }
+
+  @used.add(puzzle.id())
+  question
 }
 
 // Each pick weighs the whole pool, so thousands of spoiled questions can't be picked one by one.
@@ -145,11 +158,15 @@ fn Supply.pass_over_the_doubtful(edit self) {
   if has_seen_change { @is_stale = true }
 }
 
-// Returns whether the tree has changed in a way that could matter to the questions that are left.
-fn Supply.survey_again(edit self) -> Bool {
+// A tree is still between two surveys if no change was noticed, no name came or went, and nothing
+// changed that a remaining question needs.
+type Activity = still | changing
+
+// Fills the pool from a new survey, and returns what the tree has done since the one before.
+fn Supply.survey_again(edit self) -> Activity {
   claim @used == old @used
   claim disk.survey.calls.size == 1
-  claim if succeeds and not result {
+  claim if succeeds and result is :still {
     last disk.survey returned tree and tree.has_kept_its_names(old @tree)
   }
 
@@ -167,12 +184,16 @@ fn Supply.survey_again(edit self) -> Bool {
   }
 
   @pool = @sample.filter(puzzle => not @used.has(puzzle.id()))
-  @is_stale = false
 
   // What has changed for two surveys running, as a log does, is likely to change again.
   @put_off = questions_that_need(changes.intersection(@last_changes), @tree, @pool)
   @last_changes = changes
-  not has_kept_its_names or @pool.any(puzzle => needs_any(@last_changes, @tree, puzzle))
+
+  is_still = not @is_stale
+    and has_kept_its_names
+    and not @pool.any(puzzle => needs_any(@last_changes, @tree, puzzle))
+  @is_stale = false
+  if is_still { :still } else { :changing }
 }
 
 fn questions_that_need(files: Set<Place>, tree: Tree, pool: [Puzzle]) -> Set<PuzzleId> {
