@@ -48,17 +48,21 @@ pub fn run(take tree: Tree, count: Int, take rng: Rng, take record: Record?, sty
 
   var drill = Drill { supply: Supply.new(tree, rng), saved: record?.earlier else [] }
 
-  // A student keeps their results even if the tree is taken away partway through, or a save fails.
-  drill.ask_all(count, record, style) catch e {
-    if drill.has_asked or e is not KeepsChanging(_) {
-      io.write_stdout(screens.summary(drill.saved, drill.today, drill.withdrawn))
-    }
+  failure = failure_of(() => drill.ask_all(count, record.take(), style))
 
-    fail e
+  // A student keeps their results even if the tree is taken away partway through, or a save fails.
+  // There are none only if the search for the first question came up empty.
+  never_began = not drill.has_asked and failure is some(NoQuestions(_) | KeepsChanging(_))
+  if not never_began {
+    io.write_stdout(screens.summary(drill.saved, drill.today, drill.withdrawn))
   }
 
-  if not drill.has_asked { fail NoQuestions {} }
-  io.write_stdout(screens.summary(drill.saved, drill.today, drill.withdrawn))
+  if failure is some(e) { fail e }
+}
+
+fn failure_of<E>(work: fn() fails E) -> E? {
+  work() catch e { return e }
+  none
 }
 
 type Drill {
@@ -105,10 +109,8 @@ fn Drill.ask_all(edit self, count: Int, take record: Record?, style: Style) {
     invariant if record is not none { Record.save.calls.size == screens.verdict.calls.size }
 
     var question = @supply.next_question(@saved, @today, Clock.monotonic()) else {
-      if @has_asked {
-        io.write_stdout("There are no more questions to ask about this tree.\n")
-      }
-
+      if not @has_asked { fail NoQuestions {} }
+      io.write_stdout("There are no more questions to ask about this tree.\n")
       return
     }
 
