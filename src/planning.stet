@@ -8,7 +8,24 @@ import ./puzzles { Puzzle, PuzzleId }
 // a student's other mistakes would never be found.
 const longest_run = 2
 
+// A question seems fresh if its answer isn't that of one of this many before it.
+const answers_remembered = 2
+
 const names_in_short_path = 4
+
+// The drill's teaching policy. It asks the question with the highest rank. Ranks are compared a
+// field at a time from the top, so each field only breaks the ties that those above it leave.
+data Rank {
+  is_worth_asking: Bool,  // it's new, or a saved one that tests a mistake which no new one can
+  is_steady: Bool,        // it isn't put off, so it's unlikely to be withdrawn
+  gives_a_rest: Bool,     // it shows no mistake that's due a rest
+  insight: Insight,       // it follows up the mistakes that are suspected
+  novelty: Novelty,       // it looks for a mistake that's had few tests
+  is_new: Bool,           // the student's record has no answer to it
+  appeal: Appeal,         // it's pleasant to answer
+}
+
+Rank is Ordered
 
 // Returns the position of the most useful puzzle. Those whose working folder and path are in
 // `put_off` come after all the others, except for saved ones that there's no reason to repeat.
@@ -54,15 +71,15 @@ pub fn pick(
   best = pool.find_max_by(puzzle => {
     id = puzzle.id()
     is_new = not answered.has(id)
-    (
-      is_new or worth_a_repeat.any(mistake => puzzle.reveals(mistake)),
-      not put_off.has(id),
-      not resting.any(mistake => puzzle.reveals(mistake)),
-      insight(puzzle, suspects, held),
-      novelty(puzzle, times_tested, held),
+    Rank {
+      is_worth_asking: is_new or worth_a_repeat.any(mistake => puzzle.reveals(mistake)),
+      is_steady: not put_off.has(id),
+      gives_a_rest: not resting.any(mistake => puzzle.reveals(mistake)),
+      insight: insight(puzzle, suspects, held),
+      novelty: novelty(puzzle, times_tested, held),
       is_new,
-      appeal(puzzle, history),
-    )
+      appeal: appeal(puzzle, history),
+    }
   })
 
   // The key's first part outranks the rest, so a needless repeat loses to any new question.
@@ -194,22 +211,36 @@ fn has_had_a_run(shown: [Mistake], history: [Response]) -> Bool {
       .all(past => shown.any(mistake => past.puzzle.reveals(mistake)))
 }
 
-// How much a puzzle would say about the suspects. Telling them apart comes first, then telling them
-// from other mistakes, and then testing them at all.
-fn insight(puzzle: Puzzle, suspects: [Mistake], held: [Mistake]) -> (Int, Int, Int, Bool) {
-  (
-    Set.of(suspects.map(mistake => puzzle.answer_under(mistake))).size,
-    suspects.count(mistake => puzzle.isolates(mistake)),
-    suspects.count(mistake => puzzle.reveals(mistake)),
-    not suspects.is_empty() and not is_masked(puzzle, suspects, held),
-  )
+// How much a puzzle would say about the suspects.
+data Insight {
+  different_answers: Int,  // the more of these they give, the better it tells them apart
+  isolated: Int,           // how many of them it tells from every other mistake
+  revealed: Int,           // how many of them it tests at all
+  is_unmasked: Bool,
+}
+
+Insight is Ordered
+
+fn insight(puzzle: Puzzle, suspects: [Mistake], held: [Mistake]) -> Insight {
+  Insight {
+    different_answers: Set.of(suspects.map(mistake => puzzle.answer_under(mistake))).size,
+    isolated: suspects.count(mistake => puzzle.isolates(mistake)),
+    revealed: suspects.count(mistake => puzzle.reveals(mistake)),
+    is_unmasked: not suspects.is_empty() and not is_masked(puzzle, suspects, held),
+  }
 }
 
 // This is highest for a clean test of the least tested mistake.
-fn novelty(puzzle: Puzzle, times_tested: [Int], held: [Mistake]) -> (Bool, Int, Bool) {
-  scores = puzzle.misreadings.map(wrong => {
-    mistake = wrong.mistake
-    (not is_masked(puzzle, [mistake], held), -times_tested[Int(mistake)], puzzle.isolates(mistake))
+data Novelty { is_unmasked: Bool, rarity: Int, is_isolated: Bool }
+
+Novelty is Ordered
+
+// A puzzle is as novel as the best of the tests that it makes.
+fn novelty(puzzle: Puzzle, times_tested: [Int], held: [Mistake]) -> Novelty {
+  scores = puzzle.misreadings.map(wrong => Novelty {
+    is_unmasked: not is_masked(puzzle, [wrong.mistake], held),
+    rarity: -times_tested[Int(wrong.mistake)],
+    is_isolated: puzzle.isolates(wrong.mistake),
   })
 
   scores.max() else panic("a puzzle has a misreading")
@@ -220,10 +251,17 @@ fn is_masked(puzzle: Puzzle, sought: [Mistake], held: [Mistake]) -> Bool {
   held.any(other => not sought.has(other) and puzzle.reveals(other))
 }
 
-// Breaks ties in favor of a change of answer and a short path. Most puzzles end in an error, which
-// is dull and easy to guess, so two questions in three prefer a path that arrives somewhere.
-fn appeal(puzzle: Puzzle, history: [Response]) -> (Bool, Bool, Bool) {
-  suits_turn = puzzle.truth is :place(_) or history.size % 3 == 2
-  is_fresh = history.last_items(longest_run).all(past => past.puzzle.truth != puzzle.truth)
-  (suits_turn, is_fresh, places.names(puzzle.path).size <= names_in_short_path)
+// Breaks ties in favor of a change of answer and a short path.
+data Appeal { suits_turn: Bool, is_fresh: Bool, is_short: Bool }
+
+Appeal is Ordered
+
+fn appeal(puzzle: Puzzle, history: [Response]) -> Appeal {
+  Appeal {
+    // Most puzzles end in an error, which is dull and easy to guess, so two questions in three
+    // prefer a path that arrives somewhere.
+    suits_turn: puzzle.truth is :place(_) or history.size % 3 == 2,
+    is_fresh: history.last_items(answers_remembered).all(past => past.puzzle.truth != puzzle.truth),
+    is_short: places.names(puzzle.path).size <= names_in_short_path,
+  }
 }
