@@ -27,8 +27,8 @@ data Rank {
 
 Rank is Ordered
 
-// Returns the position of the most useful puzzle. Those whose working folder and path are in
-// `put_off` come after all the others, except for saved ones that there's no reason to repeat.
+// Returns the position of the puzzle with the highest rank. Those in `put_off` come after all the
+// others, except for saved ones that there's no reason to repeat.
 pub fn pick(
   pool: [Puzzle],
   saved: [Response],
@@ -56,56 +56,22 @@ pub fn pick(
     }
   }
 
-  history = saved + today
-  findings = diagnosis.findings(history)
-  answered = Set.of(saved.map(past => past.puzzle.id()))
-  Aim { suspects, resting } = aim(findings, testable_mistakes(pool, answered, put_off), history)
-  held = findings.filter(found => found.standing != :overcome).map(found => found.mistake)
-  times_tested = Mistake.all.map(mistake => history.count(past => is_fair_test(past, mistake)))
+  stock = Stock { pool, answered: Set.of(saved.map(past => past.puzzle.id())), put_off }
+  plan = Plan.new(stock, saved, today)
+  best = pool.find_max_by(puzzle => plan.rank(puzzle, stock))
 
-  worth_a_repeat = Mistake.all.filter(mistake => {
-    (suspects.has(mistake) or not today.any(past => past.puzzle.reveals(mistake)))
-      and not has_new_test(pool, mistake, answered, put_off)
-  })
-
-  best = pool.find_max_by(puzzle => {
-    id = puzzle.id()
-    is_new = not answered.has(id)
-    Rank {
-      is_worth_asking: is_new or worth_a_repeat.any(mistake => puzzle.reveals(mistake)),
-      is_steady: not put_off.has(id),
-      gives_a_rest: not resting.any(mistake => puzzle.reveals(mistake)),
-      insight: insight(puzzle, suspects, held),
-      novelty: novelty(puzzle, times_tested, held),
-      is_new,
-      appeal: appeal(puzzle, history),
-    }
-  })
-
-  // The key's first part outranks the rest, so a needless repeat loses to any new question.
-  prove every other in pool { is_among(other, saved) == answered.has(other.id()) }
-
-  prove every mistake in worth_a_repeat {
-    every other in pool {
-      if other.reveals(mistake) { is_among(other, saved) or put_off.has(other.id()) }
-    }
+  // `is_worth_asking` outranks the rest, so a needless repeat loses to any new question.
+  prove every other in pool { is_among(other, saved) != stock.is_new(other) }
+  prove if best is some(at) and any other in pool { stock.is_new(other) } {
+    stock.is_new(pool[at]) or plan.worth_a_repeat.any(mistake => pool[at].reveals(mistake))
   }
 
-  prove if best is some(at) and any other in pool { not answered.has(other.id()) } {
-    not answered.has(pool[at].id()) or worth_a_repeat.any(mistake => pool[at].reveals(mistake))
-  }
-
-  prove if is_due_a_turn(history, findings) {
+  // `gives_a_rest` comes next after `is_steady`, so any new and steady question that has it wins.
+  prove if best is some(at) and plan.aim.resting.any(mistake => pool[at].reveals(mistake)) {
     every other in pool {
-      resting.any(mistake => other.reveals(mistake)) == shows_likely(other, findings)
-    }
-  }
-
-  prove if best is some(at) and resting.any(mistake => pool[at].reveals(mistake)) {
-    every other in pool {
-      resting.any(mistake => other.reveals(mistake))
-        or answered.has(other.id())
-        or put_off.has(other.id())
+      plan.aim.resting.any(mistake => other.reveals(mistake))
+        or not stock.is_new(other)
+        or stock.is_put_off(other)
     }
   }
 
@@ -129,32 +95,76 @@ spec fn shows_likely(puzzle: Puzzle, findings: [Finding]) -> Bool {
   any found in findings { found.standing == :likely and puzzle.reveals(found.mistake) }
 }
 
+// The questions that are left, and the two reasons to hold one back.
+data Stock { pool: [Puzzle], answered: Set<PuzzleId>, put_off: read Set<PuzzleId> }
+
+fn Stock.is_new(self, puzzle: Puzzle) -> Bool { not @answered.has(puzzle.id()) }
+
+fn Stock.is_put_off(self, puzzle: Puzzle) -> Bool { @put_off.has(puzzle.id()) }
+
 // A question that's put off doesn't count, since the drill may never get to it.
-fn has_new_test(
-  pool: [Puzzle],
-  mistake: Mistake,
-  answered: Set<PuzzleId>,
-  put_off: Set<PuzzleId>,
-) -> Bool {
-  pool.any(puzzle => {
-    puzzle.reveals(mistake) and not answered.has(puzzle.id()) and not put_off.has(puzzle.id())
-  })
+fn Stock.has_new_test(self, mistake: Mistake) -> Bool {
+  @pool.any(puzzle => puzzle.reveals(mistake) and @is_new(puzzle) and not @is_put_off(puzzle))
 }
 
 // The mistakes that the drill can ask about now. It doesn't get to a question that's put off while
 // it has a new one that isn't.
-fn testable_mistakes(
-  pool: [Puzzle],
-  answered: Set<PuzzleId>,
-  put_off: Set<PuzzleId>,
-) -> List<Mistake> {
-  are_put_off_reached =
-    not Mistake.all.any(mistake => has_new_test(pool, mistake, answered, put_off))
+fn Stock.testable_mistakes(self) -> List<Mistake> {
+  are_put_off_reached = not Mistake.all.any(mistake => @has_new_test(mistake))
   Mistake.all.filter(mistake => {
-    pool.any(puzzle => {
-      puzzle.reveals(mistake) and (are_put_off_reached or not put_off.has(puzzle.id()))
+    @pool.any(puzzle => {
+      puzzle.reveals(mistake) and (are_put_off_reached or not @is_put_off(puzzle))
     })
   })
+}
+
+// What the answers so far call for.
+data Plan {
+  history: List<Response>,
+  aim: Aim,
+  held: List<Mistake>,            // those that the student still seems to make
+  times_tested: List<Int>,        // for each mistake, in order
+  worth_a_repeat: List<Mistake>,  // those that need a test, which only a saved question can give
+}
+
+fn Plan.new(stock: Stock, saved: [Response], today: [Response]) -> Plan {
+  claim every mistake in result.worth_a_repeat {
+    every puzzle in stock.pool {
+      if puzzle.reveals(mistake) { not stock.is_new(puzzle) or stock.is_put_off(puzzle) }
+    }
+  }
+
+  spec known = diagnosis.findings(saved + today)
+  claim if is_due_a_turn(saved + today, known) {
+    every puzzle in stock.pool {
+      result.aim.resting.any(mistake => puzzle.reveals(mistake)) == shows_likely(puzzle, known)
+    }
+  }
+
+  history = saved + today
+  findings = diagnosis.findings(history)
+  aim = Aim.new(findings, stock.testable_mistakes(), history)
+  held = findings.filter(found => found.standing != :overcome).map(found => found.mistake)
+  times_tested = Mistake.all.map(mistake => history.count(past => is_fair_test(past, mistake)))
+  worth_a_repeat = Mistake.all.filter(mistake => {
+    (aim.suspects.has(mistake) or not today.any(past => past.puzzle.reveals(mistake)))
+      and not stock.has_new_test(mistake)
+  })
+
+  Plan { history, aim, held, times_tested, worth_a_repeat }
+}
+
+inline fn Plan.rank(self, puzzle: Puzzle, stock: Stock) -> Rank {
+  is_new = stock.is_new(puzzle)
+  Rank {
+    is_worth_asking: is_new or @worth_a_repeat.any(mistake => puzzle.reveals(mistake)),
+    is_steady: not stock.is_put_off(puzzle),
+    gives_a_rest: not @aim.resting.any(mistake => puzzle.reveals(mistake)),
+    insight: insight(puzzle, @aim.suspects, @held),
+    novelty: novelty(puzzle, @times_tested, @held),
+    is_new,
+    appeal: appeal(puzzle, @history),
+  }
 }
 
 // An answer that another mistake explains says little about this one.
@@ -166,7 +176,7 @@ fn is_fair_test(response: Response, mistake: Mistake) -> Bool {
 data Aim { suspects: List<Mistake>, resting: List<Mistake> = [] }
 
 // A doubt is settled before a mistake that's already known is practiced.
-fn aim(findings: [Finding], testable: [Mistake], history: [Response]) -> Aim {
+fn Aim.new(findings: [Finding], testable: [Mistake], history: [Response]) -> Aim {
   claim if is_due_a_turn(history, findings) {
     every mistake in Mistake.all {
       result.resting.has(mistake)
