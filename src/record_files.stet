@@ -4,7 +4,7 @@ import file_details
 import io
 import ./diagnosis { Response }
 import ./disk
-import ./records { Contents, Graded }
+import ./records { Contents, End, Graded }
 import ./trees { Identity, Tree }
 
 pub table Problem | message: LogLine {
@@ -31,8 +31,7 @@ pub Unusable is Shown {
 pub type Record {
   file: cli.File,
   log: io.Appender,
-  end: Size,
-  lacks_newline: Bool,
+  end: End,
   pub readonly earlier: List<Response>,  // the answers that it had when it was opened
 }
 
@@ -53,13 +52,7 @@ pub fn Record.open(tree: Tree, file: cli.File) -> Record {
   }
 
   contents = read(log.file, file.text())
-  Record {
-    file,
-    log,
-    end: contents.end,
-    lacks_newline: contents.lacks_newline,
-    earlier: contents.responses(),
-  }
+  Record { file, log, end: contents.end, earlier: contents.responses() }
 }
 
 // Once this returns, the answer survives a kill or a power cut. The Appender takes back a write
@@ -68,15 +61,15 @@ pub fn Record.save(edit self, tree: Tree, response: Response) {
   // A save that succeeds has added this answer's line, and then synced it.
   claim io.Appender.add.calls.size <= 1
   claim before io.Appender.add(_, line) {
-    line == records.addition(old @end, old @lacks_newline, Graded { top: tree.top, response }).bytes
+    line == (old @end).addition(Graded { top: tree.top, response }).bytes
   }
 
   claim before io.Appender.sync(_) { io.Appender.add returned _ }
   claim if succeeds { io.Appender.sync returned _ }
 
   // No earlier answer is ever cut off, whether or not this save succeeds.
-  claim before io.Appender.cut_to(_, size) { size == old @end }
-  claim if succeeds { @end == @log.size and @end > old @end }
+  claim before io.Appender.cut_to(_, size) { size == (old @end).offset }
+  claim if succeeds { @end.offset == @log.size and @end.offset > (old @end).offset }
 
   // Nothing is written until the file has again been found to be outside the tree.
   claim before io.Appender.add(_, _) { io.Appender.cut_to returned _ }
@@ -98,21 +91,20 @@ pub fn Record.save(edit self, tree: Tree, response: Response) {
     refuse_overlap(tree, @file)
   }
 
-  @log.cut_to(@end)  // A crash may have left part of a line.
+  @log.cut_to(@end.offset)  // A crash may have left part of a line.
   {
-    @log.add(records.addition(@end, @lacks_newline, Graded { top: tree.top, response }))
+    @log.add(@end.addition(Graded { top: tree.top, response }))
     @log.sync()
   } catch e {
     // The line may be whole, and would count next time if the Appender had failed to cut it off.
     if e.reason is not :changed {
-      @log.cut_to(@end) catch _ { io.print_error(not_taken_back) }
+      @log.cut_to(@end.offset) catch _ { io.print_error(not_taken_back) }
     }
 
     fail e
   }
 
-  @end = @log.size
-  @lacks_newline = false
+  @end = records.after_line(@log.size)
 }
 
 fn refuse_overlap(tree: Tree, file: cli.File) {

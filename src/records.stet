@@ -13,16 +13,28 @@ pub Graded is Json { is_saved = true }
 
 claim every graded: Graded { json.try_decode<Graded>(json.encode(graded)) == graded }
 
-// `end` is where the last whole answer or line ends. An editor may have left that with no newline.
-pub data Contents { answers: List<Graded> = [], end: Size = 0, lacks_newline: Bool = false }
+// Where a record's last whole answer or line ends, which is where the next save goes.
+pub data End { offset: Size, lacks: Lack }
+
+// What a save has to put before its own line. An editor may have left the last one with no newline.
+pub type Lack = heading | newline | nothing
+
+pub fn after_line(offset: Size) -> End { End { offset, lacks: :nothing } }
+
+// Returns what to write here for one more answer.
+pub fn End.addition(self, graded: Graded) -> Text {
+  lead = match @lacks {
+    :heading => "{heading}\n"
+    :newline => "\n"
+    :nothing => ""
+  }
+
+  "{lead}{json.encode(graded)}\n"
+}
+
+pub data Contents { answers: List<Graded> = [], end: End = End { offset: 0, lacks: :heading } }
 
 pub fn Contents.responses(self) -> List<Response> { @answers.map(graded => graded.response) }
-
-// Returns what to add for one more answer, to a record whose whole contents end at `end`.
-pub fn addition(end: Size, lacks_newline: Bool, graded: Graded) -> Text {
-  start = if end == 0 { "{heading}\n" } else if lacks_newline { "\n" } else { "" }
-  "{start}{json.encode(graded)}\n"
-}
 
 // `bad_line` counts from 1, and is none if the file doesn't even have the heading.
 pub data NotRecord { bad_line: Int? = none }
@@ -46,9 +58,9 @@ pub fn parse(saved: [u8]) -> Contents {
   // The zeros may begin where a save was putting a newline after a whole answer.
   (last, _) = rest.cut(0)
   end = saved.size - rest.size
-  if is_unfinished(without_cr(last)) { return Contents { answers, end } }
+  if is_unfinished(without_cr(last)) { return Contents { answers, end: after_line(end) } }
   answers.push(answer_on(last, number))
-  Contents { answers, end: end + last.size, lacks_newline: true }
+  Contents { answers, end: End { offset: end + last.size, lacks: :newline } }
 }
 
 fn answer_on(line: [u8], number: Int) -> Graded {

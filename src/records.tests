@@ -4,8 +4,12 @@ import ./candidates
 import ./samples
 
 fn record_of(answers: [Graded]) -> Text {
-  var saved = ""
-  for graded in answers { saved += addition(saved.size, false, graded) }
+  var saved = "", end = Contents {}.end
+  for graded in answers {
+    saved += end.addition(graded)
+    end = after_line(saved.size)
+  }
+
   saved
 }
 
@@ -32,7 +36,8 @@ test "answers read back as they were saved, whatever the names" (seed: u16, name
     .first_items(5)
     .map(puzzle => Graded { top, response: Response { puzzle, answer: :place(top) } })
   saved = record_of(answers)
-  expect parse(saved) == Contents { answers, end: saved.size }
+  lacks: Lack = if answers.is_empty() { :heading } else { :nothing }
+  expect parse(saved) == Contents { answers, end: End { offset: saved.size, lacks } }
 }
 
 test "a record that's cut anywhere keeps its whole answers, and can be added to" {
@@ -42,7 +47,7 @@ test "a record that's cut anywhere keeps its whole answers, and can be added to"
     contents = parse(saved.bytes[..size])
     whole = saved[..size].count(json.encode(graded))
     expect contents.answers == List.filled(whole, graded)
-    expect saved[..contents.end] + addition(contents.end, contents.lacks_newline, graded)
+    expect saved[..contents.end.offset] + contents.end.addition(graded)
       == record_of(List.filled(whole + 1, graded))
   }
 }
@@ -51,7 +56,9 @@ test "zeros in the last line are a power cut's, and anywhere else they're damage
   one = record_of([canceled()])
   torn = "{one}\u{0}\u{0}\}\n"
   expect parse(torn) == parse(one)
-  expect parse(torn + addition(torn.size, false, canceled())) fails NotRecord { bad_line: some(3) }
+  expect parse(torn + after_line(torn.size).addition(canceled())) fails NotRecord {
+    bad_line: some(3),
+  }
 }
 
 test "other files aren't records" {
@@ -94,7 +101,7 @@ fn count_in(saved: [u8]) -> Int { parse(saved).answers.size }
 // What a save keeps of a record, and what it adds.
 fn save_to(saved: [u8]) -> (List<u8>, Text) {
   contents = parse(saved)
-  (copy saved[..contents.end], addition(contents.end, contents.lacks_newline, accented()))
+  (copy saved[..contents.end.offset], contents.end.addition(accented()))
 }
 
 test "whatever its line ends, and wherever it's cut, a record has just its whole answers" (
