@@ -41,26 +41,40 @@ pub data NotRecord { bad_line: Int? = none }
 
 // An answer at the end that was only partly written is left out.
 pub fn parse(saved: [u8]) -> Contents {
-  (first, after_heading) = saved.cut('\n')
-  if after_heading is none and "{heading}\r".bytes.starts_with(first) { return Contents {} }
-  if without_cr(first) != heading.bytes { fail NotRecord {} }
-
-  var rest = after_heading else fail NotRecord {}
-  var answers = List<Graded>(), number = 2
+  start = heading_size(saved) else return Contents {}
+  body = without_zeros(saved[start..])
+  var answers = List<Graded>(), rest = body, number = 2
   while rest.cut('\n') is (line, some(after)) {
-    // A power cut can keep a line's end and leave zeros before it. JSON never has those.
-    if after.is_empty() and line.has(0) { break }
     if not without_cr(line).is_empty() { answers.push(answer_on(line, number)) }
     rest = after
     number += 1
   }
 
-  // The zeros may begin where a save was putting a newline after a whole answer.
-  (last, _) = rest.cut(0)
-  end = saved.size - rest.size
-  if is_unfinished(without_cr(last)) { return Contents { answers, end: after_line(end) } }
-  answers.push(answer_on(last, number))
-  Contents { answers, end: End { offset: end + last.size, lacks: :newline } }
+  // What's left has no newline.
+  size = start + body.size
+  if is_unfinished(without_cr(rest)) {
+    return Contents { answers, end: after_line(size - rest.size) }
+  }
+
+  answers.push(answer_on(rest, number))
+  Contents { answers, end: End { offset: size, lacks: :newline } }
+}
+
+// Counts the line's end too. Returns none if the file is empty, or stops partway through that line.
+fn heading_size(saved: [u8]) -> Size? {
+  (first, after) = saved.cut('\n')
+  if after is none and "{heading}\r".bytes.starts_with(first) { return none }
+  if without_cr(first) != heading.bytes { fail NotRecord {} }
+  first.size + 1
+}
+
+// A power cut can leave zeros for any part of the last save, and JSON never has those. So this
+// drops the last line from its first zero on, even if the line's newline was kept. What's before
+// that zero may be a whole answer, after which the save was putting a newline.
+fn without_zeros(lines: [u8]) -> [u8] {
+  last = (lines.strip_suffix("\n") else lines).find_last('\n').map(at => at + 1) else 0
+  zero = lines[last..].find(0) else return lines
+  lines[..last + zero]
 }
 
 fn answer_on(line: [u8], number: Int) -> Graded {
