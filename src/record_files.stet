@@ -2,6 +2,7 @@
 import cli
 import file_details
 import io
+import unix { Metadata }
 import ./diagnosis { Response }
 import ./disk
 import ./records { Contents, End, Graded }
@@ -55,8 +56,7 @@ pub fn Record.open(tree: Tree, file: cli.File) -> Record {
   Record { file, log, end: contents.end, earlier: contents.responses() }
 }
 
-// Once this returns, the answer survives a kill or a power cut. The Appender takes back a write
-// that fails.
+// Once this returns, the answer survives a kill or a power cut.
 pub fn Record.save(edit self, tree: Tree, response: Response) {
   // A save that succeeds has added this answer's line, and then synced it.
   claim io.Appender.add.calls.size <= 1
@@ -77,12 +77,15 @@ pub fn Record.save(edit self, tree: Tree, response: Response) {
     last disk.find_overlap(_, name) returned none and name == (old @file).text()
   }
 
-  // The Appender would only notice these after writing, by when the file might be in the tree.
+  @check_before_writing(tree)
+  @write(@end.addition(Graded { top: tree.top, response }))
+  @end = records.after_line(@log.size)
+}
+
+// Fails if the file has been meddled with since the last save, or is now in the tree.
+fn Record.check_before_writing(self, tree: Tree) {
   held = file_details.metadata_of(@log.file)
-  named = file_details.metadata(@file.path(), follow: true)
-  if not (named is some(found) and found.is_same_file(held) and found.size == @log.size) {
-    fail @log.file.error(:changed)
-  }
+  if not @is_as_left(held) { fail @log.file.error(:changed) }
 
   // Only a new survey can show whether a hard link has been put in the tree during the drill.
   if held.links > 1 {
@@ -90,21 +93,31 @@ pub fn Record.save(edit self, tree: Tree, response: Response) {
   } else {
     refuse_overlap(tree, @file)
   }
+}
 
+// Whether the record's name still leads to the file that's held, and that has its old size. The
+// Appender would only notice otherwise after writing, by when the file might be in the tree.
+fn Record.is_as_left(self, held: Metadata) -> Bool {
+  named = file_details.metadata(@file.path(), follow: true)
+  named is some(found) and found.is_same_file(held) and found.size == @log.size
+}
+
+// Puts an addition at the record's end and syncs it, or else takes it back.
+fn Record.write(edit self, addition: Str) {
   @log.cut_to(@end.offset)  // A crash may have left part of a line.
   {
-    @log.add(@end.addition(Graded { top: tree.top, response }))
+    @log.add(addition)
     @log.sync()
   } catch e {
-    // The line may be whole, and would count next time if the Appender had failed to cut it off.
-    if e.reason is not :changed {
-      @log.cut_to(@end.offset) catch _ { io.print_error(not_taken_back) }
-    }
-
+    if e.reason is not :changed { @take_back() }
     fail e
   }
+}
 
-  @end = records.after_line(@log.size)
+// The Appender has tried this once already. If it failed, the line may be whole, and would count
+// next time.
+fn Record.take_back(edit self) {
+  @log.cut_to(@end.offset) catch _ { io.print_error(not_taken_back) }
 }
 
 fn refuse_overlap(tree: Tree, file: cli.File) {
