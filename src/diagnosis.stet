@@ -1,4 +1,4 @@
-// Works out from a student's answers which mistakes they make, and so what to ask next.
+// Works out from a student's answers which mistakes they make, and how sure that is.
 import ./mistakes { Mistake }
 import ./puzzles { Misreading, Puzzle }
 import ./routes { Answer }

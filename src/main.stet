@@ -5,15 +5,16 @@ import random
 import system
 import unix { FileInfo }
 import ./candidates
-import ./classes { Student }
+import ./class_reports { Student }
 import ./disk
 import ./drills
+import ./explanations
 import ./places
 import ./puzzles { Puzzle }
 import ./record_files { Record, Unusable }
-import ./reports
 import ./routes
 import ./supplies
+import ./survey_reports
 import ./trees { Identity, Tree }
 import ./wording { Style }
 
@@ -111,13 +112,13 @@ fn drill(take tree: Tree, options: DrillOptions) {
 
 fn describe(tree: Tree) {
   // An instructor isn't promised a question that a drill would have to pass over.
-  claim before reports.survey(_, pool, _, _) {
+  claim before survey_reports.survey(_, pool, _, _) {
     every puzzle in pool {
       disk.find_doubt(start: puzzle.start, path: puzzle.path, answer: puzzle.truth) returned none
     }
   }
 
-  claim before reports.survey(_, pool, _, _) {
+  claim before survey_reports.survey(_, pool, _, _) {
     every puzzle in pool {
       if puzzle.truth is :place(place) { disk.refusal_to_open(place) returned none }
     }
@@ -131,16 +132,16 @@ fn describe(tree: Tree) {
   }
 
   shut = disk.find_shut_files(tree)
-  io.write_stdout(reports.survey(tree, confirmed, shut, disk.find_detours(tree)))
+  io.write_stdout(survey_reports.survey(tree, confirmed, shut, disk.find_detours(tree)))
 }
 
 fn explain(tree: Tree, from: Str, path: Str, style: Style) {
-  claim before reports.explanation(_, start, shown, _, truth, _) {
+  claim before explanations.explanation(_, start, shown, _, truth, _) {
     last disk.find_doubt(start: start, path: shown, answer: truth) returned none
   }
 
   // The route is the one with no mistake, and each of its steps was checked.
-  claim before reports.explanation(_, start, _, steps, _, _) {
+  claim before explanations.explanation(_, start, _, steps, _, _) {
     steps == routes.resolve(tree, start, path, none).steps
       and last disk.find_doubt(surveyed, _, _, _, watched) returned none
       and identical(surveyed, tree)
@@ -159,7 +160,7 @@ fn explain(tree: Tree, from: Str, path: Str, style: Style) {
     fail Refusal { message: wording.doubt(doubt) }
   }
 
-  io.write_stdout(reports.explanation(tree, start, path, route.steps, truth, style))
+  io.write_stdout(explanations.explanation(tree, start, path, route.steps, truth, style))
 }
 
 // Returns the exit code, since a file that's skipped doesn't stop the report.
@@ -176,7 +177,7 @@ fn report(files: [cli.File]) -> u8 {
     students.push(Student.new(file.text(), contents.answers))
   }
 
-  io.write_stdout(classes.report(students))
+  io.write_stdout(class_reports.report(students))
   code
 }
 

@@ -1,4 +1,4 @@
-// The instructor's report on a class, from its students' records.
+// What the `report` command prints about a class, from its students' records.
 import unicode
 import ./diagnosis { Finding, Response, Standing }
 import ./mistakes { Mistake }

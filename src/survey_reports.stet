@@ -1,13 +1,11 @@
-// What the instructor's commands print.
+// What the `survey` command prints.
 import system { FsError }
 import unicode
 import ./mistakes { Mistake }
 import ./places { Place }
 import ./puzzles { Puzzle }
 import ./quoting { quoted }
-import ./routes { Answer, Step }
 import ./trees { Tree }
-import ./wording { Style }
 
 pub fn survey(
   tree: Tree,
@@ -76,42 +74,4 @@ fn detour_advice(detours: Map<Place, Place>) -> Text {
 // A place's text would sort differently, if it has bytes that aren't UTF-8.
 fn in_byte_order<T: Copy>(by_place: Map<Place, T>) -> List<MapEntry<Place, T>> {
   by_place.entry_list().sorted_by(entry => system.raw_name_bytes(entry.key))
-}
-
-// Shows a path's true route and answer, and then each mistake that would lead somewhere else.
-pub fn explanation(
-  tree: Tree,
-  start: Str,
-  path: Str,
-  steps: [Step],
-  truth: Answer,
-  style: Style,
-) -> Text {
-  // No answer that's written here could be taken for a different one.
-  claim before wording.answer(_, given, written) {
-    (if truth is :place(end) { not wording.could_mean(tree, given, written, end) })
-      and every mistake in Mistake.all {
-        if routes.resolve(tree, start, path, mistake).answer is some(:place(end)) {
-          not wording.could_mean(tree, given, written, end)
-        }
-      }
-  }
-
-  readings = Mistake.all.filter_map(mistake => routes.resolve(tree, start, path, mistake).answer)
-  others = routes.places_of(readings + [truth])
-  prove every mistake in Mistake.all {
-    if routes.resolve(tree, start, path, mistake).answer is some(:place(end)) { others.has(end) }
-  }
-
-  var text = "From {wording.place(tree, start, style)}:\n{wording.route(tree, steps, style)}"
-  text += "That leads to {wording.answer(tree, truth, style.apart_from(others, tree, truth))}\n"
-  for mistake in Mistake.all {
-    misread = routes.resolve(tree, start, path, mistake).answer else continue
-    if misread != truth {
-      words = wording.answer(tree, misread, style.apart_from(others, tree, misread))
-      text += "By {mistake.title}:\n  {words}\n"
-    }
-  }
-
-  text
 }
