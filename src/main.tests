@@ -8,204 +8,16 @@ import ./record_files
 import ./records
 import ./samples { put_link }
 
-fn with_tree(scene: fn()) {
-  files: [(Str, [u8])] = [("/t/home/notes", ""), ("/t/srv/notes", ""), ("/t/srv/app/run", "")]
-  scenarios.run(main, autostart: false, files: files, () => {
-    put_link("/t/home/live", "../srv/app")
-    scene()
-  })
-}
-
-test "survey counts what's in the tree, and says what it lacks" with scenarios {
-  with_tree(() => {
-    report = run_command("survey /t")
-    expect report.exit_code == 0 and report.stderr == ""
-    expect report.stdout.starts_with("/t holds 3 folders, 3 files and 1 link.\n")
-    expect report.stdout.ends_with("""
-      To test the rest, add:
-        a link with an absolute target inside the tree
-        a link to another link
-
-      """)
-  })
-}
-
-test "survey names a part that it couldn't read, with its odd name quoted" with scenarios {
-  with_tree(() => {
-    io.make_folders("/t/\u{1b}[2J")
-    file_details.chmod("/t/\u{1b}[2J", 0o000)
-    expect run_command("survey /t").stdout.lines()[1]
-      == `Couldn't read $'/t/\x1b[2J': access is denied.`
-  })
-}
-
-test "survey doesn't count questions that Linux wouldn't confirm" with scenarios {
-  with_tree(() => {
-    io.make_folders("/u/a/shut")
-    put_link("/u/link", "a/shut")
-    file_details.chmod("/u/a/shut", 0o644)  // It can be listed, but link/.. is denied.
-    report = run_command("survey /u").stdout
-    expect report.contains("add:\n  a link to a folder that has a different parent\n")
-  })
-}
-
-test "survey names unread parts, then shut files, then links that leave and come back"
-    with scenarios {
-  with_tree(() => {
-    put_link("/way", "t")
-    put_link("/t/home/a b", "/way/srv/app/run")
-    put_link("/t/home-", "../way")
-    put_link("/t/home/inside", "../../t/srv/app/run")
-
-    // Only a look into the folder that can't be listed shows that this one leaves.
-    put_link("/t/home/far", "../srv/app/hidden")
-    put_link("/t/srv/app/hidden", "/way/home/notes")
-    file_details.chmod("/t/srv/app", 0o111)
-    file_details.chmod("/t/srv/notes", 0o000)
-
-    report = run_command("survey /t")
-    advice = "Link straight there to get questions on it."
-    expect report.exit_code == 0
-      and report.stdout.lines()[1..7] == [
-        "Couldn't read /t/srv/app: access is denied.",
-        "No question ends at /t/srv/notes: permission denied.",
-        "/t/home- leaves the tree and comes back to /t. {advice}",
-        "'/t/home/a b' leaves the tree and comes back to /t/srv/app/run. {advice}",
-        "/t/home/far leaves the tree and comes back to /t/home/notes. {advice}",
-        "",
-      ]
-  })
-}
-
-test "the tree has to be a folder" with scenarios {
-  with_tree(() => {
-    expect run_command("survey /none")
-      == CommandResult { exit_code: 2, stderr: "pathdrill: \"/none\": no such file or folder\n" }
-    expect run_command("survey /t/srv/notes")
-      == CommandResult { exit_code: 2, stderr: "pathdrill: \"/t/srv/notes\": it isn't a folder\n" }
-  })
-}
-
-test "explain shows the true route, and where each mistake leads" with scenarios {
-  with_tree(() => {
-    expect run_command("explain /t live/../notes --from home").stdout == """
-      From /t/home:
-        live   is a link to ../srv/app, read from /t/home
-          ..   climbs to /t
-          srv  enters /t/srv
-          app  enters /t/srv/app
-        ..     climbs to /t/srv
-        notes  is the file /t/srv/notes
-      That leads to the file /t/srv/notes
-      By canceling .. against the name before it:
-        the file /t/home/notes
-      By counting the link itself as a folder to climb out of:
-        an error: No such file or directory
-
-      """
-  })
-}
-
-test "explain doesn't guess at what's outside the tree" with scenarios {
-  with_tree(() => {
-    expect run_command("explain /t ../tmp") == CommandResult {
-      exit_code: 1,
-      stderr: "pathdrill: that path leaves the part that was surveyed\n",
-    }
-
-    expect run_command("explain /t . --from home/notes") == CommandResult {
-      exit_code: 1,
-      stderr: "pathdrill: --from has to name a folder in the tree\n",
-    }
-
-    expect run_command("explain /t ''").exit_code == 2
-  })
-}
-
-fn with_practice_tree(scene: fn()) {
-  files: [(Str, [u8])] = [
-    ("practice/srv/releases/notes", ""),
-    ("practice/srv/releases/v2/app", ""),
-    ("practice/srv/releases/logs/today", ""),
-    ("practice/etc/app.conf", ""),
-    ("practice/my notes/week 1/it's here", ""),
-  ]
+// Starts a machine that has just these files.
+pub fn with_files(files: [(Str, [u8])], scene: fn()) {
   scenarios.run(main, autostart: false, files: files, scene)
 }
 
-test "explain --short writes each place by its last two names" with scenarios {
-  with_practice_tree(() => {
-    shown = run_command("explain practice srv/releases/v2/../notes --short")
-    expect shown.exit_code == 0 and shown.stderr == ""
-    expect shown.stdout == """
-      From …/practice:
-        srv       enters …/practice/srv
-        releases  enters …/srv/releases
-        v2        enters …/releases/v2
-        ..        climbs to …/srv/releases
-        notes     is the file …/releases/notes
-      That leads to the file …/releases/notes
-
-      """
-  })
-}
-
-test "explain --short shortens a failed step and the mistakes' answers" with scenarios {
-  with_practice_tree(() => {
-    shown = run_command("explain practice notes/../logs --from srv/releases --short")
-    expect shown.exit_code == 0 and shown.stderr == ""
-    expect shown.stdout == """
-      From …/srv/releases:
-        notes  is the file …/releases/notes
-        ..     fails, since …/releases/notes isn't a folder
-      That leads to an error: Not a directory
-      By canceling .. against the name before it:
-        the folder …/releases/logs
-      By letting .. or a final slash follow a file:
-        the folder …/releases/logs
-
-      """
-  })
-}
-
-test "explain --short counts the tree's own name, and shortens a missing place" with scenarios {
-  with_practice_tree(() => {
-    shown = run_command("explain practice ./../gone --from etc --short")
-    expect shown.exit_code == 0 and shown.stderr == ""
-    expect shown.stdout == """
-      From …/practice/etc:
-        .     stays in …/practice/etc
-        ..    climbs to …/practice
-        gone  fails, since there's no …/practice/gone
-      That leads to an error: No such file or directory
-
-      """
-  })
-}
-
-test "explain --short puts the ellipsis outside the quotes" with scenarios {
-  with_practice_tree(() => {
-    shown = run_command(`explain practice "week 1/it's here/" --from "my notes" --short`)
-    expect shown.exit_code == 0 and shown.stderr == ""
-    expect shown.stdout == """
-      From …/'practice/my notes':
-        'week 1'        enters …/'my notes/week 1'
-        'it'\\''s here'  is the file …/'week 1/it'\\''s here'
-        /               fails, since …/'week 1/it'\\''s here' isn't a folder
-      That leads to an error: Not a directory
-      By letting .. or a final slash follow a file:
-        the file …/'week 1/it'\\''s here'
-
-      """
-  })
-}
-
-test "survey and report don't take --short" with scenarios {
-  with_tree(() => {
-    write_file("ana", "")
-    refused = run_command("{each("survey /t", "report ana")} --short")
-    expect refused.exit_code == 2 and refused.stdout == ""
-    expect refused.stderr.contains("unknown option --short")
+pub fn with_tree(scene: fn()) {
+  files: [(Str, [u8])] = [("/t/home/notes", ""), ("/t/srv/notes", ""), ("/t/srv/app/run", "")]
+  with_files(files, () => {
+    put_link("/t/home/live", "../srv/app")
+    scene()
   })
 }
 
@@ -244,7 +56,7 @@ test "a small tree runs out of questions, and an empty one has none" with scenar
   })
 }
 
-fn wait_for_prompt(student: HostProcess, number: Int) {
+pub fn wait_for_prompt(student: HostProcess, number: Int) {
   expect becomes_true(1m, () => student.stdout().count("Your answer (") == number)
 }
 
@@ -308,7 +120,7 @@ test "an answer that no longer opens is withdrawn, though nothing seems to have 
 }
 
 // Each question's working folder and path, in the order that they were asked.
-fn questions_in(transcript: Str) -> List<Text> {
+pub fn questions_in(transcript: Str) -> List<Text> {
   transcript.split_text("Your working folder is ").list()[1..].map(rest => rest.cut_text("\n\n").0)
 }
 
@@ -466,7 +278,7 @@ test "a drill ends if a link takes the place of the tree or of a folder above it
 }
 
 // The questions that a record has answers to, in the form that `questions_in` gives.
-fn saved_in(name: Str) -> List<Text> {
+pub fn saved_in(name: Str) -> List<Text> {
   contents = records.parse(read_file_bytes(name) else []) catch _ { panic("it isn't a record") }
   contents.responses().map(past => {
     "{past.puzzle.start}\nWhat do you get if you open  {past.puzzle.path}"
@@ -479,48 +291,6 @@ test "a new record changes nothing that a drill prints, and gets each answer" wi
     session = run_command("drill /t -n 3 --seed 1 --record ana", input: "a\nb\nc\n")
     expect session == run_command("drill /t -n 3 --seed 1", input: "a\nb\nc\n")
     expect saved_in("ana") == questions_in(session.stdout)
-  })
-}
-
-test "--short changes no question, grade, summary or record" with scenarios {
-  with_tree(() => {
-    io.make_folders("/t/home/app")
-    io.save("/t/home/app/run", "")
-    (seed, input) = (each(0..3), "a\nb\nc\nd\n".repeat(5))
-    whole = run_command("drill /t -n 20 --seed {seed} --record ana", input: input).stdout
-    short = run_command("drill /t -n 20 --seed {seed} --record twin --short", input: input).stdout
-    expect saved_in("ana").size == 20 and read_file("ana") == read_file("twin")
-    expect short.contains("…/") and short.lines().size == whole.lines().size
-    for index, line in short.lines() {
-      original = whole.lines()[index]
-      match line.cut_text("…/") {
-        (before, some(after)) =>
-          expect original.starts_with("{before}/t/") and original.ends_with(after)
-        (_, none) => expect line == original
-      }
-    }
-  })
-}
-
-test "--short leaves a withdrawal's place whole" with scenarios {
-  with_tree(() => {
-    student = start_command("drill /t/srv/app --short")
-    wait_for_prompt(student, 1)
-    io.save("/t/srv/app/run", "new")
-    student.type_text("a\nq\n")
-    expect student.wait_for_exit(1m) == 0
-    expect student.stdout().contains("withdrawn, since /t/srv/app/run has changed.\n")
-  })
-}
-
-test "--short leaves a message's place whole" with scenarios {
-  with_tree(() => {
-    student = start_command("drill /t/srv/app --short")
-    wait_for_prompt(student, 1)
-    io.remove_tree("/t/srv/app")
-    student.type_text("a\n")
-    expect student.wait_for_exit(1m) == 2
-    expect student.stderr() == "pathdrill: \"/t/srv/app\": no such file or folder\n"
   })
 }
 
@@ -563,7 +333,7 @@ test "a record in the tree, or a file that isn't one, is refused and left alone"
     ("practice/results/ben", ""),
     ("notes.txt", "Bring the projector on Monday.\n"),
   ]
-  scenarios.run(main, autostart: false, files: files, () => {
+  with_files(files, () => {
     (name, reason) = each(
       ("practice/results/ana", "a record can't be in the practice tree"),
       ("practice/results/ben", "a record can't be in the practice tree"),
@@ -717,7 +487,7 @@ const empty_table = """
 
 test "report lists a record once, under the first of its names" with scenarios {
   files: [(Str, [u8])] = [("ben", ""), ("ana lee", "")]
-  scenarios.run(main, autostart: false, files: files, () => {
+  with_files(files, () => {
     put_link("/here/soft", "ben")
     file_details.make_hard_link("ana lee", "hard")
     expect run_command("report ben 'ana lee' {each("./ben", "soft hard")}")
@@ -728,7 +498,7 @@ test "report lists a record once, under the first of its names" with scenarios {
 
 test "report names and skips what it can't use" with scenarios {
   files: [(Str, [u8])] = [("notes.txt", "Bring the projector on Monday.\n"), ("class/ana", "")]
-  scenarios.run(main, autostart: false, files: files, () => {
+  with_files(files, () => {
     expect run_command("report notes.txt class/ana class/nobody") == CommandResult {
       exit_code: 2,
       stdout: "class/ana: 0 of 0 right.\n{empty_table}",
