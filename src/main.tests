@@ -1,10 +1,5 @@
-// These tests run the real main on a simulated machine.
-import file_details
-import server/scenarios {
-  CommandResult, HostProcess, becomes_true, read_file, read_file_bytes, run_command, set_disk_fault,
-  start_command, write_file,
-}
-import ./record_files
+// Helpers for the tests in commands/, which run the real main on a simulated machine.
+import server/scenarios { HostProcess, becomes_true, read_file_bytes }
 import ./records
 import ./samples { put_link }
 
@@ -46,255 +41,8 @@ pub fn saved_in(name: Str) -> List<Text> {
   })
 }
 
-test "a new record changes nothing that a drill prints, and gets each answer" with scenarios {
-  with_tree(() => {
-    if each(true, false) { write_file("ana", "") }
-    session = run_command("drill /t -n 3 --seed 1 --record ana", input: "a\nb\nc\n")
-    expect session == run_command("drill /t -n 3 --seed 1", input: "a\nb\nc\n")
-    expect saved_in("ana") == questions_in(session.stdout)
-  })
-}
-
-test "a drill counts its own answers, and then all of the record's, from any tree" with scenarios {
-  with_tree(() => {
-    first = run_command("drill /t/home -n 2 --record ana", input: "a\nb\n").stdout
-    io.remove_tree("/t/home")
-    second = run_command("drill /t -n 3 --record ana", input: "a\nb\nc\nd\n").stdout
-    (earlier, today) = (first.count("Right."), second.count("Right."))
-    expect second.contains("Question 1 of 3\n")
-    expect second.contains("You got {today} of 3 right.\nIn all, {earlier + today} of 5 right.\n")
-  })
-}
-
-test "the same seed, tree, record and answers repeat a drill, with new questions" with scenarios {
-  with_tree(() => {
-    first = run_command("drill /t -n 3 --seed 1 --record ana", input: "a\nb\nc\n")
-    write_file("twin", read_file("ana") else panic("no record"))
-    second = run_command("drill /t -n 3 --seed 1 --record ana", input: "a\nb\nc\n")
-    expect run_command("drill /t -n 3 --seed 1 --record twin", input: "a\nb\nc\n") == second
-    expect Set.of(questions_in(first.stdout + second.stdout)).size == 6
-  })
-}
-
-test "a withdrawn or unanswered question isn't saved" with scenarios {
-  with_tree(() => {
-    student = start_command("drill /t --record ana")
-    wait_for_prompt(student, 1)
-    change_everything()
-    student.type_text("a\na\nq\n")
-    expect student.wait_for_exit(1m) == 0
-    asked = questions_in(student.stdout())
-    expect asked.size == 3 and saved_in("ana") == [asked[1]]
-  })
-}
-
-test "a record in the tree, or a file that isn't one, is refused and left alone" with scenarios {
-  files: [(Str, [u8])] = [
-    ("practice/f", ""),
-    ("practice/results/ben", ""),
-    ("notes.txt", "Bring the projector on Monday.\n"),
-  ]
-  with_files(files, () => {
-    (name, reason) = each(
-      ("practice/results/ana", "a record can't be in the practice tree"),
-      ("practice/results/ben", "a record can't be in the practice tree"),
-      ("notes.txt", "it isn't a record, or it's damaged"),
-    )
-    before = read_file(name)
-    session = run_command("drill practice --record {name}", input: "a\nq\n")
-    expect session.exit_code == 2 and session.stdout == ""
-    expect session.stderr == "pathdrill: \"{name}\": {reason}\n"
-    expect read_file(name) == before
-  })
-}
-
-test "a record isn't created for a tree that can't be read" with scenarios {
-  with_tree(() => {
-    expect run_command("drill /none --record ana").exit_code == 2
-    expect read_file("ana") is none
-  })
-}
-
-test "of several drills that start at once on one record, just one gets it" with scenarios {
-  with_tree(() => {
-    put_link("/here/alias", "ana")
-    students = ["ana", "alias", "./ana"].map(name => start_command("drill /t --record {name}"))
-    expect becomes_true(1m, () => students.count(student => student.exit_code() == 2) == 2)
-    for student in students {
-      if student.exit_code() == 2 {
-        expect student.stdout() == ""
-        expect student.stderr().ends_with(": another drill is using this record\n")
-      } else {
-        student.type_text("a\nq\n")
-        expect student.wait_for_exit(1m) == 0
-      }
-    }
-
-    expect saved_in("ana").size == 1
-  })
-}
-
-test "an answer that can't be saved gets no verdict, and doesn't count" with scenarios {
-  with_tree(() => {
-    student = start_command("drill /t --record ana")
-    student.type_text("a\n")
-    wait_for_prompt(student, 2)
-    set_disk_fault(each(:full, :error))
-    student.type_text("a\n")
-    expect student.wait_for_exit(1m) == 2
-    expect student.stdout().count("Linux gives") == 1
-    expect student.stdout().contains(" of 1 right.\n")
-    expect saved_in("ana") == questions_in(student.stdout())[..1]
-  })
-}
-
-type Meddling = removed | replaced | cut | added_to | moved_in | linked_in | folder_moved_in
-
-test "a record that's meddled with during a drill isn't written to" with scenarios {
-  with_tree(() => {
-    io.make_folders("/class")
-    student = start_command("drill /t --record /class/ana")
-    student.type_text("a\n")
-    wait_for_prompt(student, 2)
-    match each(Meddling.all) {
-      :removed => io.remove("/class/ana")
-      :replaced => io.save("/class/ana", io.read("/class/ana"))
-      :cut => io.open_to_write("/class/ana").resize(0)
-      :added_to => io.open_to_write("/class/ana").add("more")
-      :moved_in => io.rename("/class/ana", "/t/ana")
-      :linked_in => file_details.make_hard_link("/class/ana", "/t/ana")
-      :folder_moved_in => {
-        io.rename("/class", "/t/class")
-        put_link("/class", "t/class")
-      }
-    }
-
-    before = ["/class/ana", "/t/ana"].map(name => io.stat(system.any_path(name)))
-    scenarios.wait(1s)
-    student.type_text("a\n")
-    expect student.wait_for_exit(1m) == 2
-    expect student.stdout().count("Linux gives") == 1
-    expect student.stdout().contains(" of 1 right.\n")
-    expect ["/class/ana", "/t/ana"].map(name => io.stat(system.any_path(name))) == before
-  })
-}
-
-test "whatever fails, the record has each answer whose verdict was seen" with scenarios {
-  with_tree(() => {
-    if each(some("\n"), some(""), none) is some(line_end) {
-      write_file("ana", "{records.heading}\n{answer_line("/notes")}{line_end}")
-    }
-
-    before = saved_in("ana")
-    session = simulate(() => run_command("drill /t -n 2 --seed 2 --record ana", input: "a\nb\n"))
-
-    // A power cut in a record's first save can zero its heading. There was no answer to lose.
-    has_no_heading = (read_file_bytes("ana") else []).first_items(records.heading.size + 1).has(0)
-    was_cut_off = session.exit_code == 137 and not session.stdout.contains("Linux gives")
-    if has_no_heading and was_cut_off and before.is_empty() { return }
-
-    // It has one more if the drill was stopped after a save, or couldn't print the verdict.
-    screens = session.stdout.split_text(" of 2\n\n").list()
-    kept = screens.filter(screen => not screen.contains("is withdrawn")).join("")
-    (saved, asked) = (saved_in("ana"), before + questions_in(kept))
-    seen = before.size + session.stdout.count("Linux gives")
-    expect seen <= saved.size <= seen + 1 and saved == asked.first_items(saved.size)
-    if session.stdout.cut_text("You got ").1 is some(summary) {
-      // If the disk fails both tries to take an answer back, it may stay, and the student is told.
-      may_have_stayed = session.stderr.contains(record_files.not_taken_back)
-      counted = if may_have_stayed { seen } else { saved.size }
-      expect summary[1..].starts_with(" of {counted - before.size} right.")
-    }
-
-    next = run_command("drill /t -n 1 --seed 3 --record ana", input: "a\n")
-    scenarios.power_loss()
-    expect next.exit_code == 0 and saved_in("ana") == saved + questions_in(next.stdout)
-  })
-}
-
-test "an answer whose write fails is taken back at the second try, or else the student is told"
-    with scenarios {
-  with_tree(() => {
-    kept = "{records.heading}\n{answer_line("/notes")}\n"
-    write_file("ana", kept)
-    faults = "error(FileInfo.stat, 40, failed(other)), error(Disk.size, 2, failed(other))"
-    fails_again = each(false, true)
-    session = simulate(
-      replay: if fails_again {
-        "{faults}, error(FileInfo.stat, 41, failed(other))"
-      } else {
-        faults
-      },
-      () => run_command("drill /t -n 2 --seed 2 --record ana", input: "a\nb\n"),
-    )
-    expect session.exit_code == 2 and session.stdout.contains("You got 0 of 0 right.\n")
-    expect (read_file("ana") != kept) == fails_again
-    expect session.stderr.starts_with("{record_files.not_taken_back}\n") == fails_again
-  })
-}
-
-const empty_table = """
-
-  Mistake                                               Tested  Likely  Possible  Since corrected
-  canceling .. against the name before it                    0       0         0                0
-  reading a link's target from the working folder            0       0         0                0
-  counting the link itself as a folder to climb out of       0       0         0                0
-  reading an absolute target as a relative one               0       0         0                0
-  stopping at a link that ends the path                      0       0         0                0
-  following only the first link of a chain                   0       0         0                0
-  letting .. or a final slash follow a file                  0       0         0                0
-
-  """
-
-test "report lists a record once, under the first of its names" with scenarios {
-  files: [(Str, [u8])] = [("ben", ""), ("ana lee", "")]
-  with_files(files, () => {
-    put_link("/here/soft", "ben")
-    file_details.make_hard_link("ana lee", "hard")
-    expect run_command("report ben 'ana lee' {each("./ben", "soft hard")}")
-      == CommandResult { stdout: "ben: 0 of 0 right.\n'ana lee': 0 of 0 right.\n{empty_table}" }
-    expect read_file("ben") == "" and read_file("ana lee") == ""
-  })
-}
-
-test "report names and skips what it can't use" with scenarios {
-  files: [(Str, [u8])] = [("notes.txt", "Bring the projector on Monday.\n"), ("class/ana", "")]
-  with_files(files, () => {
-    expect run_command("report notes.txt class/ana class/nobody") == CommandResult {
-      exit_code: 2,
-      stdout: "class/ana: 0 of 0 right.\n{empty_table}",
-      stderr: """
-        pathdrill: "notes.txt": it isn't a record, or it's damaged
-        pathdrill: "class/nobody": no such file or folder
-
-        """,
-    }
-
-    expect read_file("class/nobody") is none
-    expect run_command("report class") == CommandResult {
-      exit_code: 2,
-      stdout: empty_table,
-      stderr: "pathdrill: \"class\": it's a folder\n",
-    }
-
-    expect run_command("report").exit_code == 2
-  })
-}
-
-test "report keeps up with drills that are running" with scenarios {
-  with_tree(() => {
-    students = ["ana", "ben"].map(name => start_command("drill /t --record {name}"))
-    for answered in 0..3 {
-      for student in students { wait_for_prompt(student, answered + 1) }
-      shown = run_command("report ana ben")
-      expect shown.exit_code == 0 and shown.stdout.count(" of {answered} right.\n") == 2
-      for student in students { student.type_text("a\n") }
-    }
-  })
-}
-
 // A record's line for a student who opened `current/..{ending}` from /p/srv.
-fn answer_line(ending: Str, is_right: Bool = false) -> Text {
+pub fn answer_line(ending: Str, is_right: Bool = false) -> Text {
   (truth, canceled) =
     (`{"place":"/p/srv/releases` + ending + `"}`, `{"place":"/p/srv` + ending + `"}`)
   [
@@ -306,55 +54,4 @@ fn answer_line(ending: Str, is_right: Bool = false) -> Text {
       + `}]},`,
     `"answer":` + (if is_right { truth } else { canceled }) + `}}`,
   ].join("")
-}
-
-fn table_for_canceling(likely: Int, possible: Int) -> Text {
-  empty_table.replace(
-    "before it                    0       0         0",
-    "before it                    1       {likely}         {possible}",
-  )
-}
-
-test "an edited record keeps its whole answers, in a report and after a save" with scenarios {
-  with_tree(() => {
-    (notes, logs, right) = (answer_line("/notes"), answer_line("/logs"), answer_line("", true))
-    canceling = "canceling .. against the name before it\n"
-    likely = "{canceling}    pathdrill explain /p current/../logs --from /p/srv\n{table_for_canceling(1, 0)}"
-    (edited, report) = each(
-      ("%pathdrill record 1\n{notes}\n{logs}", "rec: 0 of 2 right.\n  Likely (2 of 2): {likely}"),
-      (
-        "%pathdrill record 1\r\n{notes}\r\n\r\n{right}\r\n{logs}\r\n\r\n",
-        "rec: 1 of 3 right.\n  Likely (2 of 3): {likely}",
-      ),
-      (
-        "%pathdrill record 1\n\n{notes}\n\n{logs.trim_suffix("\}")}",
-        "rec: 0 of 1 right.\n  Possible (1 of 1): {canceling}{table_for_canceling(0, 1)}",
-      ),
-    )
-    write_file("rec", edited)
-    expect run_command("report rec") == CommandResult { stdout: report }
-
-    before = saved_in("rec")
-    session = run_command("drill /t -n {each(1, 2)} --record rec", input: "a\na\n")
-    expect session.exit_code == 0 and saved_in("rec") == before + questions_in(session.stdout)
-  })
-}
-
-test "a record with a bad line is refused, with the number of the first" with scenarios {
-  with_tree(() => {
-    (notes, logs, right) = (answer_line("/notes"), answer_line("/logs"), answer_line("", true))
-    bad = "%pathdrill record 1\n{notes}\n\nabsent on Monday\n{logs}\nlate\n"
-    write_file("bad", bad)
-    write_file("rec", "%pathdrill record 1\n{right}\n\n")
-    stderr = "pathdrill: \"bad\": it isn't a record, or it's damaged at line 4\n"
-    expect run_command("report bad rec") == CommandResult {
-      exit_code: 2,
-      stdout: "rec: 1 of 1 right.\n{table_for_canceling(0, 0)}",
-      stderr,
-    }
-
-    expect run_command("drill /t --record bad", input: "a\n")
-      == CommandResult { exit_code: 2, stderr }
-    expect read_file("bad") == bad
-  })
 }
