@@ -2,8 +2,10 @@
 import file_details
 import io
 import system
+import unix { FileInfo }
 import server/scenarios {
-  becomes_true, read_file, read_file_bytes, run_command, set_disk_fault, start_command, write_file,
+  CommandResult, becomes_true, read_file, read_file_bytes, run_command, set_disk_fault,
+  start_command, write_file,
 }
 import ../main {
   answer_line, change_everything, questions_in, saved_in, wait_for_prompt, with_files, with_tree,
@@ -145,31 +147,44 @@ test "a record that's meddled with during a drill isn't written to" with scenari
   })
 }
 
+fn graded_in(session: CommandResult) -> Int { session.stdout.count("Linux gives") }
+
+// The questions of a drill with `-n 2`, apart from those that were withdrawn.
+fn not_withdrawn_in(session: CommandResult) -> List<Text> {
+  screens = session.stdout.split_text(" of 2\n\n").list()
+  questions_in(screens.filter(screen => not screen.contains("is withdrawn")).join(""))
+}
+
+// README.md gives this gap: a power cut in a record's first save can zero its heading, and the
+// record is then refused. There was no answer to lose.
+fn is_first_save_torn(session: CommandResult, earlier: [Text]) -> Bool {
+  has_zeros = (read_file_bytes("ana") else []).first_items(records.heading.size + 1).has(0)
+  earlier.is_empty() and session.exit_code == 137 and graded_in(session) == 0 and has_zeros
+}
+
+// A summary counts the answers that were added to the record. README.md gives the one gap: if the
+// disk fails both tries to take an answer back, it may stay uncounted, and the student is told.
+fn count_for_summary(session: CommandResult, added: Int) -> Int {
+  if session.stderr.contains(record_files.not_taken_back) { graded_in(session) } else { added }
+}
+
 test "whatever fails, the record has each answer whose verdict was seen" with scenarios {
   with_tree(() => {
     if each(some("\n"), some(""), none) is some(line_end) {
       write_file("ana", "{records.heading}\n{answer_line("/notes")}{line_end}")
     }
 
-    before = saved_in("ana")
+    earlier = saved_in("ana")
     session = simulate(() => run_command("drill /t -n 2 --seed 2 --record ana", input: "a\nb\n"))
-
-    // A power cut in a record's first save can zero its heading. There was no answer to lose.
-    has_no_heading = (read_file_bytes("ana") else []).first_items(records.heading.size + 1).has(0)
-    was_cut_off = session.exit_code == 137 and not session.stdout.contains("Linux gives")
-    if has_no_heading and was_cut_off and before.is_empty() { return }
+    if is_first_save_torn(session, earlier) { return }
 
     // It has one more if the drill was stopped after a save, or couldn't print the verdict.
-    screens = session.stdout.split_text(" of 2\n\n").list()
-    kept = screens.filter(screen => not screen.contains("is withdrawn")).join("")
-    (saved, asked) = (saved_in("ana"), before + questions_in(kept))
-    seen = before.size + session.stdout.count("Linux gives")
-    expect seen <= saved.size <= seen + 1 and saved == asked.first_items(saved.size)
+    saved = saved_in("ana")
+    added = saved.size - earlier.size
+    expect graded_in(session) <= added <= graded_in(session) + 1
+    expect saved == (earlier + not_withdrawn_in(session)).first_items(saved.size)
     if session.stdout.cut_text("You got ").1 is some(summary) {
-      // If the disk fails both tries to take an answer back, it may stay, and the student is told.
-      may_have_stayed = session.stderr.contains(record_files.not_taken_back)
-      counted = if may_have_stayed { seen } else { saved.size }
-      expect summary[1..].starts_with(" of {counted - before.size} right.")
+      expect summary[1..].starts_with(" of {count_for_summary(session, added)} right.")
     }
 
     next = run_command("drill /t -n 1 --seed 3 --record ana", input: "a\n")
@@ -178,19 +193,34 @@ test "whatever fails, the record has each answer whose verdict was seen" with sc
   })
 }
 
+// A replay names a call by its number, which moves whenever the drill looks up one more file. So
+// this rehearses a drill of one answer, and counts. Its last two calls of `FileInfo.stat` are the
+// Appender's looks at the record's name: one after the write, and one after the sync.
+fn stat_call_after_first_write() -> Int {
+  (record, calls_before) = (read_file("ana") else panic("no record"), FileInfo.stat.calls.size)
+  expect run_command("drill /t -n 1 --seed 2 --record ana", input: "a\n").exit_code == 0
+  calls = FileInfo.stat.calls.size - calls_before
+  write_file("ana", record)
+  calls - 1
+}
+
 test "an answer whose write fails is taken back at the second try, or else the student is told"
     with scenarios {
   with_tree(() => {
     kept = "{records.heading}\n{answer_line("/notes")}\n"
     write_file("ana", kept)
-    faults = "error(FileInfo.stat, 40, failed(other)), error(Disk.size, 2, failed(other))"
+
+    // The write fails once its line is in the file. The Appender's try at taking that back begins
+    // with the drill's second `Disk.size`, and the drill's own try with the next `FileInfo.stat`.
+    call = stat_call_after_first_write()
+    var faults = "error(FileInfo.stat, {call}, failed(other)), error(Disk.size, 2, failed(other))"
     fails_again = each(false, true)
+    if fails_again {
+      faults += ", error(FileInfo.stat, {call + 1}, failed(other))"
+    }
+
     session = simulate(
-      replay: if fails_again {
-        "{faults}, error(FileInfo.stat, 41, failed(other))"
-      } else {
-        faults
-      },
+      replay: faults,
       () => run_command("drill /t -n 2 --seed 2 --record ana", input: "a\nb\n"),
     )
     expect session.exit_code == 2 and session.stdout.contains("You got 0 of 0 right.\n")
