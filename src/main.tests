@@ -16,6 +16,11 @@ pub fn with_tree(scene: fn()) {
   })
 }
 
+// This tree is in the working folder, and has no links.
+pub fn with_plain_tree(scene: fn()) {
+  with_files([("practice/srv/notes", ""), ("practice/etc/app.conf", ""), ("outside", "")], scene)
+}
+
 pub fn wait_for_prompt(student: HostProcess, number: Int) {
   expect becomes_true(1m, () => student.stdout().count("Your answer (") == number)
 }
@@ -41,17 +46,34 @@ pub fn saved_in(name: Str) -> List<Text> {
   })
 }
 
+// A record's line, spelled out apart from the code that writes one. Each answer is a place or an
+// error's name, and each misreading is a mistake's name and its answer.
+pub fn record_line(
+  start: Str,
+  path: Str,
+  truth: Str,
+  misreadings: [(Str, Str)],
+  answer: Str,
+  top: Str = "/p",
+) -> Text {
+  wrong = misreadings.map(((mistake, misread)) => {
+    `{"mistake":"` + mistake + `","answer":` + answer_json(misread) + `}`
+  })
+
+  [
+    `{"top":"` + top + `","response":{"puzzle":{"start":"` + start + `","path":"` + path + `",`,
+    `"truth":` + answer_json(truth) + `,"misreadings":[` + wrong.join(",") + `]},`,
+    `"answer":` + answer_json(answer) + `}}`,
+  ].join("")
+}
+
+fn answer_json(answer: Str) -> Text {
+  if answer.starts_with("/") { `{"place":"` + answer + `"}` } else { `"` + answer + `"` }
+}
+
 // A record's line for a student who opened `current/..{ending}` from /p/srv.
 pub fn answer_line(ending: Str, is_right: Bool = false) -> Text {
-  (truth, canceled) =
-    (`{"place":"/p/srv/releases` + ending + `"}`, `{"place":"/p/srv` + ending + `"}`)
-  [
-    `{"top":"/p","response":{"puzzle":{"start":"/p/srv","path":"current/..` + ending + `",`,
-    `"truth":`
-      + truth
-      + `,"misreadings":[{"mistake":"cancels_parent","answer":`
-      + canceled
-      + `}]},`,
-    `"answer":` + (if is_right { truth } else { canceled }) + `}}`,
-  ].join("")
+  (truth, canceled) = ("/p/srv/releases{ending}", "/p/srv{ending}")
+  answer = if is_right { truth } else { canceled }
+  record_line("/p/srv", "current/..{ending}", truth, [("cancels_parent", canceled)], answer)
 }

@@ -1,7 +1,7 @@
 // Runs `drill` on a simulated machine, in a tree that stays as it is.
 import io
 import server/scenarios { CommandResult, run_command }
-import ../main { with_tree }
+import ../main { with_plain_tree, with_tree }
 
 test "a drill grades as many answers as were asked for, and a seed repeats it" with scenarios {
   with_tree(() => {
@@ -35,5 +35,13 @@ test "a small tree runs out of questions, and an empty one has none" with scenar
     }
 
     expect run_command("drill /t -n 0").exit_code == 2
+  })
+}
+
+test "a drill's tree has to be a folder" with scenarios {
+  with_plain_tree(() => {
+    session = run_command("drill practice/srv/notes", input: "a\n")
+    expect session.exit_code == 2 and session.stdout == ""
+    expect session.stderr.ends_with("/practice/srv/notes\": it isn't a folder\n")
   })
 }

@@ -1,6 +1,6 @@
 // Runs `explain` on a simulated machine.
 import server/scenarios { CommandResult, run_command }
-import ../main { with_tree }
+import ../main { with_plain_tree, with_tree }
 
 test "explain shows the true route, and where each mistake leads" with scenarios {
   with_tree(() => {
@@ -35,5 +35,17 @@ test "explain doesn't guess at what's outside the tree" with scenarios {
     }
 
     expect run_command("explain /t ''").exit_code == 2
+  })
+}
+
+test "explain refuses a file that's beside the tree, and a file as the working folder"
+    with scenarios {
+  with_plain_tree(() => {
+    (arguments, message) = each(
+      ("../outside", "that path leaves the part that was surveyed"),
+      (". --from srv/notes", "--from has to name a folder in the tree"),
+    )
+    expect run_command("explain practice {arguments}")
+      == CommandResult { exit_code: 1, stderr: "pathdrill: {message}\n" }
   })
 }

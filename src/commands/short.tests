@@ -1,7 +1,7 @@
 // Runs the commands with --short on a simulated machine.
 import io
-import server/scenarios { read_file, run_command, start_command, write_file }
-import ../main { saved_in, wait_for_prompt, with_files, with_tree }
+import server/scenarios { CommandResult, read_file, run_command, start_command, write_file }
+import ../main { saved_in, wait_for_prompt, with_files, with_plain_tree, with_tree }
 
 fn with_practice_tree(scene: fn()) {
   files: [(Str, [u8])] = [
@@ -61,6 +61,21 @@ test "explain --short counts the tree's own name, and shortens a missing place" 
       That leads to an error: No such file or directory
 
       """
+  })
+}
+
+test "explain --short shows a missing name that a mistake would cancel" with scenarios {
+  with_plain_tree(() => {
+    stdout = """
+      From …/practice/srv:
+        gone  fails, since there's no …/srv/gone
+      That leads to an error: No such file or directory
+      By canceling .. against the name before it:
+        the file …/srv/notes
+
+      """
+    expect run_command("explain practice gone/../notes --from srv --short")
+      == CommandResult { stdout }
   })
 }
 
