@@ -2,13 +2,12 @@
 """Tries $PROGRAM on the demo's tree, as it's made and as an instructor might change it."""
 import os
 import stat
-import subprocess
 
 import kernel
+from practice import demo_tree
 from sessions import expert, output_of, play, skeptic
 from user import obey_modes, restrict
 
-MAKE_TREE = os.path.join(os.path.dirname(__file__), "../demo/make-tree.sh")
 TABLE = """\
 Mistake                                               Questions  That single it out
 canceling .. against the name before it                     735                 324
@@ -32,11 +31,6 @@ letting .. or a final slash follow a file                   444                 
 To test the rest, add:
   a link with an absolute target inside the tree
 """
-
-
-def demo_tree(name):
-    subprocess.run(["sh", MAKE_TREE, name], check=True)
-    return os.path.realpath(name)
 
 
 def remarks(top):

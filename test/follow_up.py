@@ -3,7 +3,6 @@
 import os
 import re
 import shutil
-import subprocess
 
 from misreadings import (
     ABSOLUTE_AS_RELATIVE,
@@ -15,14 +14,8 @@ from misreadings import (
     STOPS_AT_LINK,
     read,
 )
+from practice import demo_tree
 from sessions import expert, output_of, play
-
-MAKE_TREE = os.path.join(os.path.dirname(__file__), "../demo/make-tree.sh")
-
-
-def demo_tree(name):
-    subprocess.run(["sh", MAKE_TREE, name], check=True)
-    return os.path.realpath(name)
 
 
 def student_who_makes(*mistakes):

@@ -7,16 +7,11 @@ import stat
 import subprocess
 
 from misreadings import CANCELS, FILE_AS_FOLDER, read
+from practice import demo_tree
 from sessions import PROMPT, Question, expert, opened, output_of, play
 from user import obey_modes, restrict
 
 PROGRAM = os.environ["PROGRAM"]
-MAKE_TREE = os.path.join(os.path.dirname(__file__), "../demo/make-tree.sh")
-
-
-def demo_tree(name):
-    subprocess.run(["sh", MAKE_TREE, name], check=True)
-    return os.path.realpath(name)
 
 
 def tree_of_one_file(name, file):

@@ -10,9 +10,9 @@ from pathlib import Path
 
 import kernel
 from misreadings import CANCELS, read
+from practice import demo_tree
 from sessions import output_of, play
 
-MAKE_TREE = os.path.join(os.path.dirname(__file__), "../demo/make-tree.sh")
 PLACE = r"('/[^']*'|/[^\s:]*)"
 ANSWER = rf"(the (?:file|folder|link) ){PLACE}(.*)"
 SPEAKS_OF_A_PLACE = (
@@ -100,8 +100,7 @@ def drill_both_ways(top, replies, *options):
 
 
 def test_ana_in_the_demo_tree():
-    subprocess.run(["sh", MAKE_TREE, "practice"], check=True)
-    top, replies = os.path.realpath("practice"), []
+    top, replies = demo_tree("practice"), []
 
     def ana(question):
         answer = re.escape(read(question.start, question.path, CANCELS)[0])

@@ -7,9 +7,9 @@ import threading
 import time
 from concurrent.futures import ThreadPoolExecutor
 
+from practice import demo_tree
 from sessions import PROMPT
 
-MAKE_TREE = os.path.join(os.path.dirname(__file__), "../demo/make-tree.sh")
 TOUCH = 'find "$1" -exec touch -h {} +'
 STORMS = [
     TOUCH,
@@ -116,11 +116,6 @@ def test_no_question_is_lost(number, command):
     assert code == 0 and "no more questions" in transcript, (command, transcript[-500:])
     assert len(expected) > 20 and expected <= set(asked), (command, expected - set(asked))
     assert len(asked) == len(set(asked)), (command, asked)
-
-
-def demo_tree(name):
-    subprocess.run(["sh", MAKE_TREE, name], check=True)
-    return os.path.realpath(name)
 
 
 with ThreadPoolExecutor(4) as threads:
