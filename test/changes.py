@@ -8,7 +8,7 @@ from shlex import quote
 
 import kernel
 from misreadings import files_of
-from sessions import expert, play
+from sessions import PROMPT, expert, play
 
 
 def edit(place):
@@ -145,7 +145,7 @@ for seed in range(60):
     top = kernel.make_tree(rng, f"tree{seed}")
     student = Meddler(rng, top, seen)
     transcript = play(top, 20, student, seed)
-    replies = transcript.split("or q to stop): ")[1:]
+    replies = transcript.split(PROMPT)[1:]
     for reply, expected in zip(replies, student.expected, strict=True):
         assert reply.startswith(expected), f"seed {seed}: expected:{expected}but got:{reply}"
 

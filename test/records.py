@@ -8,7 +8,7 @@ import subprocess
 
 from misreadings import CANCELS, FILE_AS_FOLDER, read
 from practice import demo_tree
-from sessions import PROMPT, Question, expert, opened, output_of, play
+from sessions import Drill, expert, opened, output_of, play
 from user import obey_modes, restrict
 
 PROGRAM = os.environ["PROGRAM"]
@@ -35,20 +35,6 @@ def snapshot():
     """Returns what any write here would change."""
     names = ["."] + [f"{at}/{name}" for at, inner, files in os.walk(".") for name in inner + files]
     return {name: (os.lstat(name).st_ctime_ns, os.lstat(name).st_size) for name in names}
-
-
-def next_question(drill):
-    screen = b""
-    while not screen.endswith(PROMPT):
-        piece = drill.stdout.read(65536)
-        assert piece, screen
-        screen += piece
-    return Question(screen.decode())
-
-
-def start_drill(top, record):
-    command = [PROGRAM, "drill", top, "--seed", "1", "--record", record]
-    return subprocess.Popen(command, stdin=subprocess.PIPE, stdout=subprocess.PIPE, bufsize=0)
 
 
 def test_a_student_who_cancels_and_then_learns():
@@ -123,17 +109,17 @@ def test_a_command_runs_whatever_the_names():
 
 def test_a_drill_that_is_killed():
     top = demo_tree("killed")
-    with start_drill(top, "ed") as drill:
+    with Drill(top, record="ed") as drill:
         for turn in range(4):
-            letter = expert(next_question(drill))
+            letter = expert(drill.question())
             if turn == 2:
                 os.chmod(top, 0o751)
-            drill.stdin.write(f"{letter}\n".encode())
-        assert "Question 4 of 10" in next_question(drill).screen
+            drill.reply(letter)
+        assert "Question 4 of 10" in drill.question().screen
         check_refusal(top, "ed", "another drill")
         report = output_of("report", "ed")
         assert report.startswith("ed: 3 of 3 right.\n"), report
-        drill.kill()
+        drill.process.kill()
     assert output_of("report", "ed") == report
     assert "\nIn all, 4 of 4 right.\n" in play(top, 1, expert, record="ed")
 
@@ -164,13 +150,15 @@ def test_a_record_that_enters_the_tree_during_a_drill():
     top = demo_tree("entered")
     for move in [os.rename, os.link]:
         record = move.__name__
-        with start_drill(top, record) as drill:
-            drill.stdin.write(f"{expert(next_question(drill))}\n".encode())
-            next_question(drill)
+        with Drill(top, record=record) as drill:
+            drill.reply(expert(drill.question()))
+            drill.question()
             move(record, f"{top}/{record}")
             before = snapshot()
-            output = drill.communicate(b"a\n", timeout=60)[0]
-        assert drill.returncode == 2 and output == b"\nYou got 1 of 1 right.\n", output
+            drill.reply("a")
+            assert not drill.has_question(), drill.screen
+            code, _, _ = drill.finish()
+        assert code == 2 and drill.screen == "\nYou got 1 of 1 right.\n", drill.screen
         assert snapshot() == before
 
 

@@ -1,11 +1,13 @@
 """Runs a drill with $PROGRAM, and reads its questions as a student would."""
+import codecs
 import os
 import re
 import subprocess
+import time
 
 import kernel
 
-PROMPT = b"or q to stop): "
+PROMPT = "or q to stop): "
 
 
 def unquote(word):
@@ -39,19 +41,54 @@ class Question:
             self.letters[meaning] = letter
 
 
+class Drill:
+    """A drill that's running. `screen` is what it has printed since the latest reply."""
+
+    def __init__(self, top, count=None, seed=1, record=None):
+        command = [os.environ["PROGRAM"], "drill", top, "--seed", str(seed)]
+        command += ["-n", str(count)] if count else []
+        command += [f"--record={record}"] if record else []
+        pipes = dict.fromkeys(["stdin", "stdout", "stderr"], subprocess.PIPE)
+        self.process = subprocess.Popen(command, bufsize=0, **pipes)
+        self.decoder = codecs.getincrementaldecoder("utf-8")()  # A read may end mid-character.
+        self.transcript = self.screen = ""
+
+    def __enter__(self):
+        return self
+
+    def __exit__(self, *_):
+        with self.process:
+            self.process.kill()
+
+    def has_question(self):
+        """Waits until a question is open, or else for the end."""
+        while not self.screen.endswith(PROMPT) and (piece := self.process.stdout.read(65536)):
+            text = self.decoder.decode(piece)
+            self.transcript, self.screen = self.transcript + text, self.screen + text
+        return self.screen.endswith(PROMPT)
+
+    def question(self):
+        assert self.has_question(), self.screen
+        return Question(self.screen)
+
+    def reply(self, letter):
+        self.screen, self.replied = "", time.monotonic()
+        self.process.stdin.write(f"{letter}\n".encode())
+
+    def finish(self, student=None):
+        """Answers the rest, and returns the exit code, all the output and the messages. With no
+        student it answers a, and doesn't look at the tree, which may be changing."""
+        while self.has_question():
+            self.reply(student(self.question()) if student else "a")
+        return self.process.wait(60), self.transcript, self.process.stderr.read().decode()
+
+
 def play(top, count, student, seed=1, record=None):
     """Answers each question with the letter that `student` picks, and returns all the output."""
-    command = [os.environ["PROGRAM"], "drill", top, "-n", str(count), "--seed", str(seed)]
-    command += [f"--record={record}"] if record else []
-    with subprocess.Popen(command, stdin=subprocess.PIPE, stdout=subprocess.PIPE, bufsize=0) as run:
-        transcript, screen = b"", b""
-        while piece := run.stdout.read(65536):
-            transcript, screen = transcript + piece, screen + piece
-            if screen.endswith(PROMPT):
-                run.stdin.write(student(Question(screen.decode())).encode() + b"\n")
-                screen = b""
-    assert run.returncode == 0, transcript
-    return transcript.decode()
+    with Drill(top, count, seed, record) as drill:
+        code, transcript, errors = drill.finish(student)
+    assert code == 0, (transcript, errors)
+    return transcript
 
 
 def expert(question):

@@ -8,7 +8,7 @@ import time
 from concurrent.futures import ThreadPoolExecutor
 
 from practice import demo_tree
-from sessions import PROMPT
+from sessions import PROMPT, Drill
 
 TOUCH = 'find "$1" -exec touch -h {} +'
 STORMS = [
@@ -44,38 +44,12 @@ class Storm(threading.Thread):
         self.join()
 
 
-class Drill:
-    def __init__(self, top, count):
-        command = [os.environ["PROGRAM"], "drill", top, "--seed", "1", "-n", str(count)]
-        pipes = dict.fromkeys(["stdin", "stdout", "stderr"], subprocess.PIPE)
-        self.run, self.transcript = subprocess.Popen(command, bufsize=0, **pipes), b""
-
-    def has_question(self):
-        """Waits for the next question, or else for the end."""
-        while piece := self.run.stdout.read(65536):
-            self.transcript += piece
-            if self.transcript.endswith(PROMPT):
-                return True
-        return False
-
-    def reply(self):
-        self.replied = time.monotonic()
-        self.run.stdin.write(b"a\n")
-
-    def finish(self):
-        """Answers the open question and the rest. Returns the exit code and what was printed."""
-        self.reply()
-        while self.has_question():
-            self.reply()
-        return self.run.wait(60), self.transcript.decode(), self.run.stderr.read().decode()
-
-
 def sit_out(command, top, count):
     """Replies to the first question early in two seconds of changes, and to the rest after them."""
     drill = Drill(top, count)
     assert drill.has_question()
     storm = Storm(command, top, 2)
-    drill.reply()
+    drill.reply("a")
     assert drill.has_question(), (command, drill.transcript[-500:])
     shown = time.monotonic()
     storm.join()
@@ -85,7 +59,7 @@ def sit_out(command, top, count):
 
 def test_two_seconds_of_changes(top):
     code, transcript, _ = sit_out(TOUCH, top, 10)
-    assert transcript.split(PROMPT.decode())[1].startswith("\nThis question is withdrawn")
+    assert transcript.split(PROMPT)[1].startswith("\nThis question is withdrawn")
     assert code == 0 and " of 10 right." in transcript, transcript[-500:]
 
 
@@ -108,9 +82,7 @@ def test_no_question_is_lost(number, command):
     fill = f"touch f d/g; ln -s d/g l; cp -a . ../{top}.kept"
     subprocess.run(["sh", "-ec", fill], cwd=top, check=True)
 
-    calm = Drill(top, 1000)
-    assert calm.has_question()
-    expected = set(re.findall(QUESTION, calm.finish()[1]))
+    expected = set(re.findall(QUESTION, Drill(top, 1000).finish()[1]))
     code, transcript, _ = sit_out(command, top, 1000)
     asked = re.findall(QUESTION, transcript)
     assert code == 0 and "no more questions" in transcript, (command, transcript[-500:])

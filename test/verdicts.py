@@ -8,7 +8,7 @@ from shlex import quote
 
 import kernel
 from misreadings import MISTAKES, files_of, read
-from sessions import play
+from sessions import PROMPT, play
 
 
 def listing(top, places):
@@ -69,7 +69,7 @@ for seed in range(100):
     top = kernel.make_tree(rng, f"tree{seed}")
     student = Student(rng, top)
     transcript, summary = play(top, 30, student, seed).split("You got ")
-    replies = transcript.split("or q to stop): ")[1:]
+    replies = transcript.split(PROMPT)[1:]
     for reply, (opening, blamed) in zip(replies, student.expected, strict=True):
         assert reply.startswith(opening), f"seed {seed}: expected:{opening}but got:{reply}"
         assert re.findall(r"^  \* (.*)", reply, re.M) == blamed, (seed, blamed, reply)
