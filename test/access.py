@@ -10,7 +10,8 @@ from concurrent.futures import ThreadPoolExecutor
 
 import kernel
 from misreadings import MISTAKES, read
-from sessions import output_of, play, skeptic
+from sessions import output_of, play
+from students import skeptic
 from user import obey_modes, restrict
 
 IS_ROOT = os.geteuid() == 0

@@ -8,7 +8,8 @@ from shlex import quote
 
 import kernel
 from misreadings import files_of
-from sessions import PROMPT, expert, play
+from sessions import PROMPT, play
+from students import expert
 
 
 def edit(place):

@@ -36,8 +36,8 @@ class Student:
     def __call__(self, question):
         start, path = question.start, question.path
         readings = {mistake: read(start, path, mistake)[0] for mistake in [None] + MISTAKES}
-        letters = {label: at for at, label in re.findall(r"^  (.)\) (.*)", question.screen, re.M)}
-        chosen = self.rng.choice([readings[self.mistake]] * 20 + list(letters))
+        labels = [label for _, label in question.choices]
+        chosen = self.rng.choice([readings[self.mistake]] * 20 + labels)
         command = f"{quote(self.top)} {quote(path)} --from {quote(start)}"
         self.rights.append(chosen == readings[None])
         for mistake in MISTAKES:
@@ -46,7 +46,7 @@ class Student:
                 if readings[mistake] == chosen:
                     self.predicted.append(mistake)
                     self.commands[mistake] = command
-        return letters[chosen]
+        return question.letter_of(chosen)
 
     def section(self):
         text = f"{self.name}: {score(self.rights)}\n"

@@ -5,7 +5,8 @@ import stat
 
 import kernel
 from practice import demo_tree
-from sessions import expert, output_of, play, skeptic
+from sessions import output_of, play
+from students import expert, skeptic
 from user import obey_modes, restrict
 
 TABLE = """\

@@ -6,7 +6,8 @@ import subprocess
 import time
 from concurrent.futures import ThreadPoolExecutor
 
-from sessions import expert, opened, play
+from sessions import opened, play
+from students import expert
 
 
 def make_tree(name, files, links):

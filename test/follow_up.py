@@ -12,21 +12,10 @@ from misreadings import (
     FROM_WORKING_FOLDER,
     LINK_AS_FOLDER,
     STOPS_AT_LINK,
-    read,
 )
 from practice import demo_tree
-from sessions import expert, output_of, play
-
-
-def student_who_makes(*mistakes):
-    """She answers by the first of her mistakes that gets the question wrong."""
-
-    def student(question):
-        truth, *readings = [read(question.start, question.path, it)[0] for it in [None, *mistakes]]
-        answer = next((reading for reading in readings if reading != truth), truth)
-        return re.search(rf"^  (.)\) {re.escape(answer)}$", question.screen, re.M)[1]
-
-    return student
+from sessions import output_of, play
+from students import expert, student_who_makes
 
 
 def standings(record):

@@ -8,7 +8,8 @@ import subprocess
 
 from misreadings import CANCELS, FILE_AS_FOLDER, read
 from practice import demo_tree
-from sessions import Drill, expert, opened, output_of, play
+from sessions import Drill, opened, output_of, play
+from students import expert, noting, student_who_makes
 from user import obey_modes, restrict
 
 PROGRAM = os.environ["PROGRAM"]
@@ -38,18 +39,12 @@ def snapshot():
 
 
 def test_a_student_who_cancels_and_then_learns():
-    top, slips = demo_tree("learning"), []
-
-    def canceler(question):
-        answer = read(question.start, question.path, CANCELS)[0]
-        if answer != read(question.start, question.path, None)[0]:
-            slips.append((question, answer))
-        return re.search(rf"^  (.)\) {re.escape(answer)}$", question.screen, re.M)[1]
-
-    first = play(top, 10, canceler, record="ana")
+    top, canceler, turns = demo_tree("learning"), student_who_makes(CANCELS), []
+    first = play(top, 10, noting(canceler, turns), record="ana")
     assert first == play(top, 10, canceler) and "You got 4 of 10 right.\n" in first, first
     lines = output_of("report", "ana").split("\n")
-    question, answer = slips[-1]
+    question = [asked for asked, letter in turns if letter != expert(asked)][-1]
+    answer = read(question.start, question.path, CANCELS)[0]
     assert lines[:3] == [
         "ana: 4 of 10 right.",
         f"  Likely (6 of 6): {CANCELS}",

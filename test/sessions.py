@@ -5,9 +5,8 @@ import re
 import subprocess
 import time
 
-import kernel
-
 PROMPT = "or q to stop): "
+CHOICE = r"  ([a-h])\) (.*)"
 
 
 def unquote(word):
@@ -25,20 +24,28 @@ def opened(path):
         return error.strerror
 
 
+def choices_in(screen):
+    """Returns the letter and the words of each choice."""
+    return re.findall(f"^{CHOICE}", screen, re.M)
+
+
 class Question:
     def __init__(self, screen):
         self.screen = screen
         self.start = unquote(re.findall(r"^Your working folder is (.*)", screen, re.M)[-1])
         self.path = unquote(re.findall(r"if you open  (.*)", screen)[-1])
         self.whole = f"{self.start}/{self.path}"
-        self.letters = {}
-        for letter, label in re.findall(r"^  ([a-h])\) (.*)", screen, re.M):
+        self.choices, self.letters = choices_in(screen), {}
+        for letter, label in self.choices:
             if named := re.fullmatch(r"the (?:file|folder|link) (.*?)(?: itself)?", label):
                 meaning = os.lstat(unquote(named[1])).st_ino
             else:
                 meaning = label.removeprefix("an error: ")
             assert meaning not in self.letters, f"two choices are the same:\n{screen}"
             self.letters[meaning] = letter
+
+    def letter_of(self, label):
+        return {words: letter for letter, words in self.choices}[label]
 
 
 class Drill:
@@ -89,16 +96,6 @@ def play(top, count, student, seed=1, record=None):
         code, transcript, errors = drill.finish(student)
     assert code == 0, (transcript, errors)
     return transcript
-
-
-def expert(question):
-    return question.letters[opened(question.whole)]
-
-
-def skeptic(question):
-    """Answers rightly, and checks that an answer which is a place can really be opened."""
-    assert not os.path.exists(question.whole) or kernel.can_open(question.whole), question.screen
-    return expert(question)
 
 
 def output_of(*arguments, replies=""):

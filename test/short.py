@@ -9,12 +9,14 @@ from collections import Counter
 from pathlib import Path
 
 import kernel
-from misreadings import CANCELS, read
+from misreadings import CANCELS
 from practice import demo_tree
-from sessions import output_of, play
+from sessions import CHOICE, choices_in, output_of, play
+from students import noting, student_who_makes
 
 PLACE = r"('/[^']*'|/[^\s:]*)"
 ANSWER = rf"(the (?:file|folder|link) ){PLACE}(.*)"
+VERDICT = r"(.*) Linux gives (.*)"
 SPEAKS_OF_A_PLACE = (
     r"(^From |the (?:file|folder|link) |stays in |climbs to |enters |read from "
     rf"|fails, since (?:there's no )?|  is ){PLACE}"
@@ -67,10 +69,10 @@ def listed_in(top, screen):
 def short_transcript(top, transcript):
     expected = ""
     for screen in re.split(r"(?m)^(?=Question \d)", transcript):
-        rivals = listed_in(top, screen) + places_of(re.findall(r"(?m)^  [a-h]\) (.*)", screen))
+        rivals = listed_in(top, screen) + places_of(label for _, label in choices_in(screen))
         for line in screen.splitlines():
-            if found := re.fullmatch(r"(  [a-h]\) |.* Linux gives )(.*)", line):
-                expected += f"{found[1]}{short_answer(top, found[2], rivals)}\n"
+            if found := re.fullmatch(CHOICE, line) or re.fullmatch(VERDICT, line):
+                expected += f"{line[: found.start(2)]}{short_answer(top, found[2], rivals)}\n"
             else:
                 expected += f"{short_line(top, line)}\n"
     return expected
@@ -94,20 +96,15 @@ def drill_both_ways(top, replies, *options):
     assert Path(f"{top}.whole").read_bytes() == Path(f"{top}.short").read_bytes(), top
     assert short == short_transcript(top, whole), (whole, short)
     for screen in short.split("Your answer ("):
-        labels = re.findall(r"(?m)^  [a-h]\) (.*)", screen)
+        labels = [label for _, label in choices_in(screen)]
         assert len(set(labels)) == len(labels), screen
     return whole, short
 
 
 def test_ana_in_the_demo_tree():
-    top, replies = demo_tree("practice"), []
-
-    def ana(question):
-        answer = re.escape(read(question.start, question.path, CANCELS)[0])
-        replies.append(re.search(rf"(?m)^  ([a-h])\) {answer}$", question.screen)[1])
-        return replies[-1]
-
-    play(top, 10, ana, seed=1)
+    top, turns = demo_tree("practice"), []
+    play(top, 10, noting(student_who_makes(CANCELS), turns), seed=1)
+    replies = [letter for _, letter in turns]
     whole, short = drill_both_ways(top, "\n".join(replies) + "\n", "--seed", "1")
     assert "You got 4 of 10 right.\n" in whole and "You got 4 of 10 right.\n" in short, short
 

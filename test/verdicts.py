@@ -39,8 +39,7 @@ class Student:
         truth = kernel.answer(start, path)
         readings = {mistake: read(start, path, mistake)[0] for mistake in MISTAKES}
         wrong = {mistake: answer for mistake, answer in readings.items() if answer != truth}
-        choices = re.findall(r"^  ([a-h])\) (.*)", screen, re.M)
-        needed = {truth, *wrong.values()}
+        choices, needed = question.choices, {truth, *wrong.values()}
         assert wrong and needed <= {label for _, label in choices}, (readings, screen)
         assert len(choices) == max(4, len(needed)), screen
 
