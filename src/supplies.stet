@@ -111,6 +111,7 @@ pub fn Supply.next_question(
 fn Supply.search_until_stale(edit self, saved: [Response], today: [Response]) -> Question? {
   claim disk.survey never called and Clock.monotonic never called
   claim if result is none { identical(@used, old @used) }
+  claim if result is some(question) { @has_handed_out(question, old @used) }
 
   while not @is_stale and not @pool.is_empty() {
     if @try_best(saved, today) is some(question) { return question }
@@ -123,6 +124,7 @@ fn Supply.search_until_stale(edit self, saved: [Response], today: [Response]) ->
 fn Supply.search_whole_pool(edit self, saved: [Response], today: [Response]) -> Question? {
   claim disk.survey never called and Clock.monotonic never called
   claim if result is none { identical(@used, old @used) and @pool.is_empty() }
+  claim if result is some(question) { @has_handed_out(question, old @used) }
 
   while not @pool.is_empty() {
     if @try_best(saved, today) is some(question) { return question }
@@ -135,6 +137,9 @@ fn Supply.search_whole_pool(edit self, saved: [Response], today: [Response]) -> 
 // Takes the most useful question out of the pool. If it's already doubtful, it's passed over, so
 // that the student doesn't spend time on it.
 fn Supply.try_best(edit self, saved: [Response], today: [Response]) -> Question? {
+  claim if result is none { identical(@used, old @used) }
+  claim if result is some(question) { @has_handed_out(question, old @used) }
+
   puzzle = @pool.swap_remove(try planning.pick(@pool, saved, today, @put_off))
   question = Question.new(@tree, puzzle, edit @rng)
   if disk.find_doubt_in_puzzle(@tree, puzzle, question.watched) is some(doubt) {
@@ -144,6 +149,18 @@ fn Supply.try_best(edit self, saved: [Response], today: [Response]) -> Question?
 
   @used.add(puzzle.id())
   question
+}
+
+// The question is fit to show, and it's the only one that has been used up since `before`.
+spec fn Supply.has_handed_out(self, question: Question, before: Set<PuzzleId>) -> Bool {
+  question.puzzle.is_about(@tree)
+    and questions.are_distinct(@tree, question.choices)
+    and questions.are_labeled(@tree, question.choices, :whole)
+    and question.has_right_choice()
+    and not before.has(question.puzzle.id())
+    and @used.has(question.puzzle.id())
+    and (every asked in before { @used.has(asked) })
+    and every asked in @used { before.has(asked) or asked == question.puzzle.id() }
 }
 
 // Each pick weighs the whole pool, so thousands of spoiled questions can't be picked one by one.
