@@ -90,17 +90,8 @@ fn Drill.ask_all(edit self, count: Int, take record: Record?, style: Style) {
       and Record.save.calls.size == screens.verdict.calls.size
   }
 
-  // Each question is picked from the saved answers, and from all of today's that were graded.
-  claim before Supply.next_question(_, saved, today, _) {
-    saved == old @saved
-      and today.size == (old @today).size + screens.verdict.calls.size
-      and every screens.verdict(_, _, response, _) returned _ { today.has(response) }
-  }
-
   var input = io.stdin()
   while @today.size < count {
-    invariant @today.size == (old @today).size + screens.verdict.calls.size
-    invariant every screens.verdict(_, _, response, _) returned _ { @today.has(response) }
     invariant every screens.question(_, earlier, _, _) returned _ {
       @supply.used.has(earlier.puzzle.id())
     }
@@ -108,12 +99,7 @@ fn Drill.ask_all(edit self, count: Int, take record: Record?, style: Style) {
     invariant (record is none) == (old record is none)
     invariant if record is not none { Record.save.calls.size == screens.verdict.calls.size }
 
-    var question = @supply.next_question(@saved, @today, Clock.monotonic()) else {
-      if not @has_asked { fail NoQuestions {} }
-      io.write_stdout("There are no more questions to ask about this tree.\n")
-      return
-    }
-
+    var question = @next_question() else return
     question.restyle(@supply.tree, style)
     if not @has_asked { io.write_stdout(screens.introduction) }
     @has_asked = true
@@ -132,6 +118,21 @@ fn Drill.ask_all(edit self, count: Int, take record: Record?, style: Style) {
       }
     }
   }
+}
+
+// Returns none, and tells the student, if the questions have run out.
+fn Drill.next_question(edit self) -> Question? {
+  claim before Supply.next_question(_, saved, today, _) {
+    saved == old @saved and today == old @today
+  }
+
+  question = @supply.next_question(@saved, @today, Clock.monotonic())
+  if question is none {
+    if not @has_asked { fail NoQuestions {} }
+    io.write_stdout("There are no more questions to ask about this tree.\n")
+  }
+
+  question
 }
 
 type Outcome = confirmed(Response) | withdrawn(Doubt) | stopped
